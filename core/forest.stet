@@ -1,0 +1,179 @@
+// Every sequence of a revision, as binary trees whose nodes also point to their parents.
+//
+// A source's leaves are its stretches. A scaffold's are pieces, gaps and smaller scaffolds. A
+// stretch that's placed and the piece that shows it are twins, which point to each other. So a
+// position is carried either way by descending to a leaf, crossing to its twin, and climbing.
+//
+// Only the few small edits in this file can change a node, and they join and part whole trees at
+// their roots. So the links, the totals and the twins agree after each one. layout.stet builds the
+// larger edits out of them.
+import ./names { Label }
+import ./shared_list { SharedList }
+import ./terms { Direction, GapKind }
+
+pub type Id = u32
+
+pub type Shape =
+  // Part of a source, with the piece that places it, if any.
+  | stretch(Id?)
+  // Part of a scaffold, with the stretch that it places.
+  | piece(Id)
+  | gap(GapKind)
+  | pair(Id, Id)
+  // A whole source or scaffold, with the root of its contents.
+  | sequence(Label, Id)
+  // A slot to reuse, with the next such slot.
+  | vacant(Id?)
+
+pub data Node {
+  shape: Shape,
+  length: Int,
+  // Whether the node belongs to a source, and not to a scaffold. A tree never has both kinds.
+  in_source: Bool = false,
+  // How many of the node's positions are in estimated gaps.
+  estimated: Int = 0,
+  // How many sequences deep the node goes, counting itself.
+  depth: u32 = 0,
+  // How many pairs deep the node goes, without entering another sequence.
+  height: u8 = 0,
+  parent: Id? = none,
+  // Which way the node faces in its parent. Flipping a range only has to change this in one node.
+  direction: Direction = :forward,
+}
+
+pub type Forest { nodes: SharedList<Node> = SharedList.new(), first_vacant: Id? = none }
+
+pub fn Forest.new() -> Forest { Forest {} }
+
+pub fn Forest.node(self, id: Id) -> read Node { @nodes.get(id) }
+
+// The number of nodes that there's memory for, including the vacant ones.
+pub fn Forest.capacity(self) -> Size { @nodes.size }
+
+fn Forest.is_root(self, id: Id) -> Bool {
+  id < @nodes.size and @node(id).parent is none and @node(id).shape is not :vacant(_)
+}
+
+pub fn Forest.add_stretch(edit self, length: Int) -> Id {
+  require length >= 1
+
+  @store(Node { shape: :stretch(none), length, in_source: true })
+}
+
+pub fn Forest.add_gap(edit self, length: Int, kind: GapKind) -> Id {
+  require length >= 1
+
+  @store(Node { shape: :gap(kind), length, estimated: if kind is :estimated { length } else { 0 } })
+}
+
+// Returns a new piece that places the stretch.
+pub fn Forest.add_piece(edit self, stretch: Id) -> Id {
+  require stretch < @nodes.size and @node(stretch).shape is :stretch(none)
+
+  piece = @store(Node { shape: :piece(stretch), length: @node(stretch).length })
+  @set_shape(stretch, :stretch(piece))
+  piece
+}
+
+// Drops a gap, a stretch that isn't placed, or a piece, whose stretch is then no longer placed.
+pub fn Forest.drop_leaf(edit self, leaf: Id) {
+  require @is_root(leaf) and @node(leaf).shape is :gap(_) | :stretch(none) | :piece(_)
+
+  if @node(leaf).shape is :piece(stretch) { @set_shape(stretch, :stretch(none)) }
+  @vacate(leaf)
+}
+
+pub fn Forest.turn(edit self, id: Id, direction: Direction) {
+  require @is_root(id)
+
+  @set_parent(id, none, direction)
+}
+
+// Returns a new pair of two trees.
+pub fn Forest.link(edit self, left: Id, right: Id) -> Id {
+  require left != right, @is_root(left), @is_root(right)
+  require @node(left).in_source == @node(right).in_source
+
+  (first, second) = (@node(left), @node(right))
+  pair = @store(Node {
+    shape: :pair(left, right),
+    length: first.length + second.length,
+    in_source: first.in_source,
+    estimated: first.estimated + second.estimated,
+    depth: max(first.depth, second.depth),
+    height: max(first.height, second.height) + 1,
+  })
+
+  @set_parent(left, pair, :forward)
+  @set_parent(right, pair, :forward)
+  pair
+}
+
+// Drops a pair, and returns its halves in the order and the directions that it showed them.
+pub fn Forest.unlink(edit self, pair: Id) -> (Id, Id) {
+  require @is_root(pair)
+
+  node = @node(pair)
+  :pair(left, right) = node.shape else panic("only a pair can be unlinked")
+  @set_parent(left, none, node.direction)
+  @set_parent(right, none, node.direction)
+  @vacate(pair)
+  if node.direction is :forward { (left, right) } else { (right, left) }
+}
+
+// What a sequence's node says, apart from its contents.
+pub data Cover { label: Label, direction: Direction = :forward }
+
+// Returns a new sequence that has a tree as its contents.
+pub fn Forest.wrap(edit self, cover: Cover, body: Id) -> Id {
+  require @is_root(body)
+
+  contents = @node(body)
+  sequence = @store(Node {
+    shape: :sequence(cover.label, body),
+    length: contents.length,
+    in_source: contents.in_source,
+    estimated: contents.estimated,
+    depth: contents.depth + 1,
+    direction: cover.direction,
+  })
+
+  @set_parent(body, sequence, :forward)
+  sequence
+}
+
+// Drops a sequence's node, and returns what `wrap` needs to make it again.
+pub fn Forest.unwrap(edit self, sequence: Id) -> (Cover, Id) {
+  require @is_root(sequence)
+
+  node = @node(sequence)
+  :sequence(label, body) = node.shape else panic("only a sequence is wrapped")
+  @set_parent(body, none, :forward)
+  @vacate(sequence)
+  (Cover { label, direction: node.direction }, body)
+}
+
+// Gives a node another parent, and flips it if `turn` is `:reversed`.
+fn Forest.set_parent(edit self, id: Id, parent: Id?, turn: Direction) {
+  node = @node(id)
+  @nodes.set(id, Node { ..node, parent, direction: node.direction.inside(turn) })
+}
+
+fn Forest.set_shape(edit self, id: Id, shape: Shape) { @nodes.set(id, Node { ..@node(id), shape }) }
+
+fn Forest.store(edit self, node: Node) -> Id {
+  id = @first_vacant else {
+    @nodes.push(node)
+    return Id(@nodes.size - 1)
+  }
+
+  :vacant(next) = @node(id).shape else panic("the chain has only vacant slots")
+  @first_vacant = next
+  @nodes.set(id, node)
+  id
+}
+
+fn Forest.vacate(edit self, id: Id) {
+  @nodes.set(id, Node { shape: :vacant(@first_vacant), length: 0 })
+  @first_vacant = id
+}

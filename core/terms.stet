@@ -1,0 +1,16 @@
+// The plain values that the package's users and its inner modules both speak of.
+
+// Which way something faces, compared with the sequence that it's seen from.
+pub type Direction = forward | reversed
+
+pub fn Direction.flipped(self) -> Direction {
+  if self is :forward { :reversed } else { :forward }
+}
+
+// The direction that results from facing this way inside something that faces `outer`.
+pub fn Direction.inside(self, outer: Direction) -> Direction {
+  if self == outer { :forward } else { :reversed }
+}
+
+// Whether a gap's length is known, or is only an estimate.
+pub type GapKind = known | estimated
