@@ -1,0 +1,101 @@
+// Carries a position from one sequence of a forest to another.
+import ./forest { Forest, Id, Node }
+import ./terms { Direction, GapKind }
+
+// A position in a node, counted as if the node weren't reversed in its parent, and a way to face.
+pub data Spot { id: Id, at: Int, direction: Direction = :forward }
+
+// The sequences that a position may be carried to.
+pub type Goal = top | level(Int) | sequence(Id)
+
+pub type Landing = found(Spot) | gap(GapKind) | unplaced | elsewhere
+
+// Where a spot lands, and how many positions go with it, counting from the spot the way it faces.
+pub data Run { landing: Landing, length: Int }
+
+// Finds the same item, or the same position of a gap, in a sequence that meets the goal.
+pub fn carry(forest: Forest, spot: Spot, goal: Goal) -> Run {
+  if climb(forest, spot, goal) is some(above) {
+    return Run { landing: :found(above), length: length_ahead(forest, spot) }
+  }
+
+  leaf = descend(forest, spot)
+  Run { landing: carry_leaf(forest, leaf, goal), length: length_ahead(forest, leaf) }
+}
+
+fn carry_leaf(forest: Forest, leaf: Spot, goal: Goal) -> Landing {
+  if climb(forest, leaf, goal) is some(above) { return :found(above) }
+  twin = match forest.node(leaf.id).shape {
+    :piece(other) | :stretch(some(other)) => other
+    :gap(kind) => return :gap(kind)
+    else => return :unplaced
+  }
+
+  :found(climb(forest, Spot { ..leaf, id: twin }, goal) else return :elsewhere)
+}
+
+// Returns the same position in the lowest sequence that holds it and meets the goal.
+pub fn climb(forest: Forest, start: Spot, goal: Goal) -> Spot? {
+  var spot = start
+  while not meets(forest.node(spot.id), spot.id, goal) { spot = try step_up(forest, spot) }
+  spot
+}
+
+// Returns the same position in the leaf that holds it.
+pub fn descend(forest: Forest, start: Spot) -> Spot {
+  var spot = start
+  while step_down(forest, spot) is some(below) { spot = below }
+  spot
+}
+
+pub fn step_up(forest: Forest, spot: Spot) -> Spot? {
+  node = forest.node(spot.id)
+  parent = try node.parent
+  start = match forest.node(parent).shape {
+    :pair(left, right) if right == spot.id => forest.node(left).length
+    else => 0
+  }
+
+  Spot {
+    id: parent,
+    at: start + oriented(node, spot.at),
+    direction: spot.direction.inside(node.direction),
+  }
+}
+
+pub fn step_down(forest: Forest, spot: Spot) -> Spot? {
+  (child, at) = match forest.node(spot.id).shape {
+    :sequence(_, body) => (body, spot.at)
+    :pair(left, right) => {
+      middle = forest.node(left).length
+      if spot.at < middle { (left, spot.at) } else { (right, spot.at - middle) }
+    }
+    else => return none
+  }
+
+  node = forest.node(child)
+  Spot { id: child, at: oriented(node, at), direction: spot.direction.inside(node.direction) }
+}
+
+// Converts a position between a node's own counting and its parent's view of it, either way.
+fn oriented(node: Node, at: Int) -> Int {
+  if node.direction is :forward { at } else { node.length - 1 - at }
+}
+
+// How many positions its node has from the spot on, the way that it faces.
+pub fn length_ahead(forest: Forest, spot: Spot) -> Int {
+  if spot.direction is :forward { forest.node(spot.id).length - spot.at } else { spot.at + 1 }
+}
+
+// A source is at level 0, and a scaffold is one level above the highest thing in it.
+pub fn level_of(sequence: Node) -> Int {
+  if sequence.in_source { 0 } else { sequence.depth }
+}
+
+fn meets(node: Node, id: Id, goal: Goal) -> Bool {
+  node.shape is :sequence(_, _) and match goal {
+    :top => node.parent is none and not node.in_source
+    :level(level) => level_of(node) == level
+    :sequence(wanted) => id == wanted
+  }
+}
