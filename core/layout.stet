@@ -1,0 +1,181 @@
+// The sequences of a revision, by their labels, and the means to cut into them.
+//
+// Every edit has the same three steps. It opens a sequence, which takes a node or a range out as a
+// tree of its own and leaves a hole. It changes that tree. Then it fills the hole, which rebuilds
+// everything above it, up through the larger scaffolds. Callers check an edit before they begin it.
+import ./balance { concat_all, concat_optional }
+import ./forest { Cover, Forest, Id, Node }
+import ./names { Label }
+import ./shared_list { SharedList }
+import ./terms { Direction, GapKind }
+
+// A sequence gets a new node whenever it's rebuilt, so anything that outlasts an edit holds a
+// label.
+pub type Layout { pub readonly forest: Forest, sequences: SharedList<Id?> }
+
+// One part of a scaffold that's about to be placed.
+pub type Placing =
+  | piece(Label, Int, Int, Direction)
+  | scaffold(Label, Direction)
+  | gap(Int, GapKind)
+
+// What was taken apart to reach a node, from the top down.
+pub type Hole { layers: List<Layer> }
+type Layer = after(Id) | before(Id) | within(Cover)
+
+pub fn Layout.new() -> Layout { Layout { forest: Forest.new(), sequences: SharedList.new() } }
+
+pub fn Layout.find(self, label: Label) -> Id? {
+  if label < @sequences.size { @sequences.get(label) } else { none }
+}
+
+pub fn Layout.id_of(self, label: Label) -> Id { @find(label) else panic("the sequence exists") }
+
+pub fn Layout.node_of(self, label: Label) -> read Node { @forest.node(@id_of(label)) }
+
+pub fn Layout.add_source(edit self, label: Label, length: Int) {
+  _ = @wrap(Cover { label }, @forest.add_stretch(length))
+}
+
+pub fn Layout.add_scaffold(edit self, label: Label, parts: [Placing]) {
+  _ = @wrap(Cover { label }, @place_all(parts) else panic("a scaffold has parts"))
+}
+
+fn Layout.wrap(edit self, cover: Cover, body: Id) -> Id {
+  sequence = @forest.wrap(cover, body)
+  while @sequences.size <= cover.label { @sequences.push(none) }
+  @sequences.set(cover.label, sequence)
+  sequence
+}
+
+fn Layout.unwrap(edit self, sequence: Id) -> (Cover, Id) {
+  (cover, body) = @forest.unwrap(sequence)
+  @sequences.set(cover.label, none)
+  (cover, body)
+}
+
+// Returns a tree of the parts. No sequence may be open that holds one of them.
+fn Layout.place_all(edit self, parts: [Placing]) -> Id? {
+  leaves = parts.map(part => @place(part))
+  concat_all(edit @forest, leaves)
+}
+
+fn Layout.place(edit self, part: Placing) -> Id {
+  (leaf, direction) = match part {
+    :piece(source, start, end, direction) => (@add_piece(source, start, end), direction)
+    :scaffold(label, direction) => (@id_of(label), direction)
+    :gap(length, kind) => (@forest.add_gap(length, kind), Direction.forward)
+  }
+
+  @forest.turn(leaf, direction)
+  leaf
+}
+
+// The range may be several stretches, if it has been placed before, so they're replaced with one.
+fn Layout.add_piece(edit self, source: Label, start: Int, end: Int) -> Id {
+  (hole, unplaced) = @open_range(source, start, end)
+  @release(unplaced)
+  stretch = @forest.add_stretch(end - start)
+  @fill(hole, stretch)
+  @forest.add_piece(stretch)
+}
+
+// Takes a tree apart. Its pieces and scaffolds are then free to be placed again.
+fn Layout.release(edit self, tree: Id?) {
+  id = tree else return
+  node = @forest.node(id)
+  match node.shape {
+    :pair(_, _) => {
+      (left, right) = @forest.unlink(id)
+      @release(left)
+      @release(right)
+    }
+    // Turning it the way that it already faces leaves it forward.
+    :sequence(_, _) => @forest.turn(id, node.direction)
+    else => @forest.drop_leaf(id)
+  }
+}
+
+// Makes a node a tree of its own, facing as it did in the sequence that held it. This and `fill`
+// are loops, since scaffolds can be nested to any depth.
+fn Layout.open(edit self, id: Id) -> Hole {
+  var path: List<Id> = [id], layers = List<Layer>()
+  while @forest.node(path[path.size - 1]).parent is some(parent) { path.push(parent) }
+  for at in reverse 1..path.size {
+    if @forest.node(path[at]).shape is :pair(_, _) {
+      (left, right) = @forest.unlink(path[at])
+      layers.push(if left == path[at - 1] { :before(right) } else { :after(left) })
+    } else {
+      layers.push(:within(@unwrap(path[at]).0))
+    }
+  }
+
+  Hole { layers }
+}
+
+// Takes a range out of a sequence. Neither of its ends may be inside a smaller scaffold.
+fn Layout.open_range(edit self, label: Label, start: Int, end: Int) -> (Hole, Id?) {
+  sequence = @id_of(label)
+  var hole = @open(sequence)
+  (cover, body) = @unwrap(sequence)
+  hole.layers.push(:within(cover))
+  (rest, tail) = @cut(body, end)
+  (head, range) = @cut(rest, start)
+  if tail is some(id) { hole.layers.push(:before(id)) }
+  if head is some(id) { hole.layers.push(:after(id)) }
+  (hole, range)
+}
+
+fn Layout.fill(edit self, take hole: Hole, contents: Id?) {
+  var tree = contents
+  for layer in reverse hole.layers {
+    tree = match layer {
+      :after(left) => concat_optional(edit @forest, left, tree)
+      :before(right) => concat_optional(edit @forest, tree, right)
+      :within(cover) => @wrap(cover, tree else panic("no edit leaves a sequence empty"))
+    }
+  }
+}
+
+// Parts a tree into its first `at` positions and the rest.
+fn Layout.cut(edit self, tree: Id?, at: Int) -> (Id?, Id?) {
+  if at == 0 { return (none, tree) }
+  id = tree else panic("a cut is inside its tree")
+  if at == @forest.node(id).length { return (id, none) }
+  if @forest.node(id).shape is not :pair(_, _) {
+    (first, second) = @cut_leaf(id, at)
+    return (first, second)
+  }
+
+  (left, right) = @forest.unlink(id)
+  middle = @forest.node(left).length
+  if at <= middle {
+    (head, rest) = @cut(left, at)
+    (head, concat_optional(edit @forest, rest, right))
+  } else {
+    (rest, tail) = @cut(right, at - middle)
+    (concat_optional(edit @forest, left, rest), tail)
+  }
+}
+
+fn Layout.cut_leaf(edit self, leaf: Id, at: Int) -> (Id, Id) {
+  Node { shape, length, direction, .. } = @forest.node(leaf)
+  own_at = if direction is :forward { at } else { length - at }
+  @forest.drop_leaf(leaf)
+  (first, second) = match shape {
+    :gap(kind) => (@forest.add_gap(own_at, kind), @forest.add_gap(length - own_at, kind))
+    :stretch(_) => (@forest.add_stretch(own_at), @forest.add_stretch(length - own_at))
+    :piece(stretch) => {
+      // Twins are the same length, so the source is cut at the same place.
+      hole = @open(stretch)
+      (low, high) = @cut_leaf(stretch, own_at)
+      @fill(hole, @forest.link(low, high))
+      (@forest.add_piece(low), @forest.add_piece(high))
+    }
+    else => panic("no cut is inside a smaller scaffold")
+  }
+
+  @forest.turn(first, direction)
+  @forest.turn(second, direction)
+  if direction is :forward { (first, second) } else { (second, first) }
+}
