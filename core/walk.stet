@@ -99,3 +99,14 @@ fn meets(node: Node, id: Id, goal: Goal) -> Bool {
     :sequence(wanted) => id == wanted
   }
 }
+
+// Returns the same position in the piece, gap or smaller scaffold that a sequence has there.
+pub fn part_at(forest: Forest, in_sequence: Spot) -> Spot {
+  var spot = in_sequence
+  while step_down(forest, spot) is some(below) {
+    spot = below
+    if forest.node(spot.id).shape is :sequence(_, _) { break }
+  }
+
+  spot
+}

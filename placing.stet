@@ -1,0 +1,124 @@
+// Checks the parts that a caller wants to place, and lists the parts that a scaffold has.
+part of scaffolds
+
+// Lists what a scaffold holds, one level down. Neighbors that continue each other are listed as one
+// part, so the list doesn't depend on where earlier edits happened to cut.
+pub fn Assembly.parts(self, name: Str) -> List<Part> fails Problem {
+  id = @layout.id_of(@scaffold_label(name))
+  var parts = List<Part>(), at = 0
+  while at < @node(id).length {
+    spot = walk.part_at(@layout.forest, Spot { id, at })
+    part = @part_from(spot)
+    if parts.last() is some(last) and joined_part(last, part) is some(joined) {
+      parts[parts.size - 1] = joined
+    } else {
+      parts.push(part)
+    }
+
+    at += @node(spot.id).length
+  }
+
+  parts
+}
+
+// Describes the part that begins at a spot.
+fn Assembly.part_from(self, spot: Spot) -> Part {
+  node = @node(spot.id)
+  if node.shape is :sequence(_, _) { return :scaffold(@name_of(spot.id), spot.direction) }
+  match walk.carry(@layout.forest, spot, :level(0)).landing {
+    :found(item) => :piece(@span_from(item, node.length), item.direction)
+    :gap(kind) => :gap(node.length, kind)
+    else => panic("a scaffold's leaves are pieces and gaps")
+  }
+}
+
+fn joined_part(first: Part, second: Part) -> Part? {
+  match (first, second) {
+    (:piece(a, way), :piece(b, other)) if way == other => :piece(try joined_span(a, b, way), way)
+    (:gap(a, kind), :gap(b, other)) if kind == other => :gap(a + b, kind)
+    else => none
+  }
+}
+
+// Returns one span for two, if the second carries on from the first in this direction.
+fn joined_span(first: Span, second: Span, direction: Direction) -> Span? {
+  if first.name != second.name { return none }
+  match direction {
+    :forward if first.end == second.start => Span(first.name, first.start, second.end)
+    :reversed if second.end == first.start => Span(first.name, second.start, first.end)
+    else => none
+  }
+}
+
+// Parts that are all free to be placed, and their total length.
+data CheckedParts { placings: List<Placing>, length: Int }
+
+fn Assembly.check_parts(self, parts: [Part]) -> CheckedParts {
+  var placings = List<Placing>(), total = 0
+  for part in parts {
+    (placing, length) = @check_part(part)
+    placings.push(placing)
+    total = add_lengths(total, length)
+  }
+
+  @check_no_overlap(placings)
+  CheckedParts { placings, length: total }
+}
+
+fn Assembly.check_part(self, part: Part) -> (Placing, Int) {
+  match part {
+    :piece(span, direction) => {
+      source = @check_span(span)
+      if not @layout.node_of(source).in_source { fail Problem.not_a_source(span.name) }
+      if span.start == span.end { fail Problem.bad_length(0) }
+      @check_unplaced(source, span)
+      (:piece(source, span.start, span.end, direction), span.end - span.start)
+    }
+    :scaffold(name, direction) => {
+      label = @scaffold_label(name)
+      node = @layout.node_of(label)
+      if node.parent is not none { fail Problem.already_placed(Span(name, 0, node.length)) }
+      (:scaffold(label, direction), node.length)
+    }
+    :gap(length, kind) => {
+      if length < 1 { fail Problem.bad_length(length) }
+      (:gap(length, kind), length)
+    }
+  }
+}
+
+fn Assembly.check_unplaced(self, source: Label, span: Span) {
+  var at = span.start
+  while at < span.end {
+    stretch = walk.descend(@layout.forest, Spot { id: @layout.id_of(source), at })
+    end = min(span.end, at + walk.length_ahead(@layout.forest, stretch))
+    if @node(stretch.id).shape is :stretch(some(_)) {
+      fail Problem.already_placed(Span(span.name, at, end))
+    }
+
+    at = end
+  }
+}
+
+// Each part was free by itself, but two of them may still want the same positions.
+fn Assembly.check_no_overlap(self, placings: [Placing]) {
+  var wanted = List<(Label, Int, Int)>()
+  for placing in placings {
+    match placing {
+      :piece(source, start, end, _) => wanted.push((source, start, end))
+      :scaffold(label, _) => wanted.push((label, 0, @layout.node_of(label).length))
+      :gap(_, _) => {}
+    }
+  }
+
+  wanted.sort()
+  for at in 1..wanted.size {
+    (earlier, _, earlier_end) = wanted[at - 1]
+    (label, start, end) = wanted[at]
+    if label == earlier and start < earlier_end {
+      fail Problem.already_placed(Span(@names.text(label), start, min(end, earlier_end)))
+    }
+  }
+}
+
+fn add_lengths(a: Int, b: Int) -> Int { a.checked_add(b) else fail Problem.too_long }

@@ -1,0 +1,33 @@
+part of scaffolds
+
+// Why a call was refused. A call that fails changes nothing.
+pub type Problem =
+  | unknown_name(Text)
+  | name_taken(Text)
+  | not_a_source(Text)
+  | not_a_scaffold(Text)
+  // The span isn't inside its sequence, or it ends before it starts.
+  | out_of_range(Span)
+  // A source, a piece or a gap would have fewer than one position.
+  | bad_length(Int)
+  // These positions of a source, or this whole scaffold, would be placed twice.
+  | already_placed(Span)
+  | would_be_empty(Text)
+  // A scaffold would have more positions than an Int can count.
+  | too_long
+
+Problem is Shown {
+  fn text(self) -> Text {
+    match self {
+      :unknown_name(name) => "no sequence is named {name}"
+      :name_taken(name) => "a sequence is already named {name}"
+      :not_a_source(name) => "{name} is a scaffold, so it can only be placed whole"
+      :not_a_scaffold(name) => "{name} is a source, not a scaffold"
+      :out_of_range(span) => "{span} isn't a range of {span.name}"
+      :bad_length(length) => "a length has to be at least 1, but this one is {length}"
+      :already_placed(span) => "{span} is already placed"
+      :would_be_empty(name) => "{name} would be left empty"
+      :too_long => "a scaffold would have more than {Int.max_value()} positions"
+    }
+  }
+}

@@ -1,0 +1,23 @@
+import scaffolds { Assembly, Direction, Part, Span }
+
+pub fn piece(source: Str, start: Int, end: Int, direction: Direction = :forward) -> Part {
+  :piece(Span(source, start, end), direction)
+}
+
+// Three sources, in two levels of scaffolds. An arrow shows which way a part faces.
+//
+//     s    0 --a:0..60--> 60 (10, estimated) 70 <--b:10..50-- 110
+//     chr  0 --c:0..30--> 30 (5, known) 35 <--s-- 145
+pub fn sample() -> Assembly {
+  var assembly = Assembly.new()
+  assembly.add_source("a", 100)
+  assembly.add_source("b", 50)
+  assembly.add_source("c", 30)
+  assembly.add_scaffold("s", [
+    piece("a", 0, 60),
+    :gap(10, :estimated),
+    piece("b", 10, 50, :reversed),
+  ])
+  assembly.add_scaffold("chr", [piece("c", 0, 30), :gap(5, :known), :scaffold("s", :reversed)])
+  assembly
+}
