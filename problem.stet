@@ -8,6 +8,7 @@ pub type Problem =
   | not_a_scaffold(Text)
   // The span isn't inside its sequence, or it ends before it starts.
   | out_of_range(Span)
+  | no_such_position(Position)
   // A source, a piece or a gap would have fewer than one position.
   | bad_length(Int)
   // These positions of a source, or this whole scaffold, would be placed twice.
@@ -24,6 +25,7 @@ Problem is Shown {
       :not_a_source(name) => "{name} is a scaffold, so it can only be placed whole"
       :not_a_scaffold(name) => "{name} is a source, not a scaffold"
       :out_of_range(span) => "{span} isn't a range of {span.name}"
+      :no_such_position(position) => "{position.name} has no position {position.at}"
       :bad_length(length) => "a length has to be at least 1, but this one is {length}"
       :already_placed(span) => "{span} is already placed"
       :would_be_empty(name) => "{name} would be left empty"

@@ -6,13 +6,13 @@
 
 pub module
 
-part problem, placing
+part problem, placing, lift
 
 import ./core/forest { Id, Node }
 import ./core/layout { Layout, Placing }
 import ./core/names { Label, Names }
 import ./core/terms
-import ./core/walk { Spot }
+import ./core/walk { Goal, Run, Spot }
 
 pub type Direction = terms.Direction
 pub type GapKind = terms.GapKind
@@ -24,6 +24,15 @@ pub fn Span.new(take name: Text, start: Int, end: Int) -> Span { Span { name, st
 
 Span is Shown {
   fn text(self) -> Text { "{@name}:{@start}..{@end}" }
+}
+
+// One position of a source or a scaffold.
+pub data Position { name: Text, at: Int }
+
+pub fn Position.new(take name: Text, at: Int) -> Position { Position { name, at } }
+
+Position is Shown {
+  fn text(self) -> Text { "{@name}:{@at}" }
 }
 
 // What a scaffold is made of.
@@ -94,6 +103,12 @@ fn Assembly.check_span(self, span: Span) -> Label {
   }
 
   label
+}
+
+fn Assembly.spot_of(self, position: Position) -> Spot {
+  id = @layout.id_of(@label_of(position.name))
+  if not 0 <= position.at < @node(id).length { fail Problem.no_such_position(position) }
+  Spot { id, at: position.at }
 }
 
 fn Assembly.check_unused(self, name: Str) {

@@ -1,7 +1,15 @@
-import scaffolds { Assembly, Direction, Part, Span }
+import scaffolds { Assembly, Counterpart, Direction, Part, Segment, Span }
 
 pub fn piece(source: Str, start: Int, end: Int, direction: Direction = :forward) -> Part {
   :piece(Span(source, start, end), direction)
+}
+
+pub fn found(name: Str, start: Int, end: Int, direction: Direction = :forward) -> Counterpart {
+  :found(Span(name, start, end), direction)
+}
+
+pub fn segment(name: Str, start: Int, end: Int, counterpart: Counterpart) -> Segment {
+  Segment { span: Span(name, start, end), counterpart }
 }
 
 // Three sources, in two levels of scaffolds. An arrow shows which way a part faces.

@@ -1,0 +1,105 @@
+// Carries positions and ranges from one sequence to others.
+part of scaffolds
+
+// Where to carry things.
+pub type Target =
+  | sources
+  // The scaffolds that aren't placed in larger ones.
+  | top
+  // The sequences for which `Assembly.level` gives this number.
+  | level(Int)
+  | sequence(Text)
+
+// What a position or a range becomes, or why it has no counterpart.
+pub type Counterpart =
+  // If the direction is `:reversed`, the range's first position is the span's last.
+  | found(Span, Direction)
+  // It's in a gap that the target doesn't have.
+  | gap(GapKind)
+  // Its items aren't placed in any scaffold.
+  | unplaced
+  // Its items are placed, but not in the target.
+  | elsewhere
+
+// Part of a range that was carried, and what it became.
+pub data Segment { span: Span, counterpart: Counterpart }
+
+// A way from any sequence of a revision to a target.
+pub type Lift { origin: read Assembly, goal: Goal }
+
+pub fn Assembly.lift(self, target: Target) -> Lift fails Problem {
+  from self
+
+  Lift { origin: self, goal: @goal_for(target) }
+}
+
+// Carries a range to the top scaffolds.
+pub fn Assembly.up(self, span: Span) -> List<Segment> fails Problem { @lift(:top).range(span) }
+
+// Carries a range to the sources.
+pub fn Assembly.down(self, span: Span) -> List<Segment> fails Problem {
+  @lift(:sources).range(span)
+}
+
+// Returns segments that cover the span exactly, in its order. Each is as long as it can be.
+pub fn Lift.range(self, span: Span) -> List<Segment> fails Problem {
+  id = @origin.layout.id_of(@origin.check_span(span))
+  var segments = List<Segment>(), at = span.start
+  while at < span.end {
+    (counterpart, length) = @carry_run(Spot { id, at }, span.end - at)
+    add_segment(edit segments, Segment { span: Span(span.name, at, at + length), counterpart })
+    at += length
+  }
+
+  segments
+}
+
+// Carries one position. If it's found, its span has that one position.
+pub fn Lift.position(self, position: Position) -> Counterpart fails Problem {
+  @carry_run(@origin.spot_of(position), 1).0
+}
+
+// Carries the positions from a spot on that go together, up to a limit, and says how many they are.
+fn Lift.carry_run(self, spot: Spot, limit: Int) -> (Counterpart, Int) {
+  @origin.describe(walk.carry(@origin.layout.forest, spot, @goal), limit)
+}
+
+fn Assembly.describe(self, run: Run, limit: Int) -> (Counterpart, Int) {
+  length = min(run.length, limit)
+  counterpart: Counterpart = match run.landing {
+    :found(spot) => :found(@span_from(spot, length), spot.direction)
+    :gap(kind) => :gap(kind)
+    :unplaced => :unplaced
+    :elsewhere => :elsewhere
+  }
+
+  (counterpart, length)
+}
+
+fn Assembly.goal_for(self, target: Target) -> Goal {
+  match target {
+    :sources => :level(0)
+    :top => :top
+    :level(level) => :level(level)
+    :sequence(name) => :sequence(@layout.id_of(@label_of(name)))
+  }
+}
+
+// Adds a segment, or lengthens the last one if the new one continues it.
+fn add_segment(edit segments: List<Segment>, take next: Segment) {
+  if edit segments.last() is some(last)
+      and joined_counterpart(last.counterpart, next.counterpart) is some(joined) {
+    last.span.end = next.span.end
+    last.counterpart = joined
+  } else {
+    segments.push(next)
+  }
+}
+
+fn joined_counterpart(first: Counterpart, second: Counterpart) -> Counterpart? {
+  if (first, second) is (:found(a, way), :found(b, other)) {
+    if way == other { :found(try joined_span(a, b, way), way) } else { none }
+  } else {
+    if first == second { first } else { none }
+  }
+}
