@@ -1,0 +1,75 @@
+// Every revision of a history is checked only after the whole history is made. So these also test
+// that later edits leave it alone, and that a refused edit changes nothing.
+import random
+import scaffolds { Counterpart, Position, Segment, Span, Target }
+import ./histories { Twins, history, pick, random_span }
+import ./model { Model, cells_of }
+
+fn targets_in(model: Model) -> List<Target> {
+  var targets: List<Target> = [:sources, :top, :level(0), :level(1), :level(2), :level(3)]
+  targets + model.names().map(name => Target.sequence(name))
+}
+
+// Returns the counterpart of each position. It checks that the segments cover the span exactly,
+// and that no two of them could have been one.
+fn spelled_out(span: Span, segments: [Segment]) -> List<Counterpart> {
+  var counterparts = List<Counterpart>()
+  for segment in segments {
+    length = segment.span.end - segment.span.start
+    expect segment.span.name == span.name and segment.span.start == span.start + counterparts.size
+    expect length > 0
+    if segment.counterpart is :found(to, _) { expect to.end - to.start == length }
+    if counterparts.last() is some(last) { expect successor(last) != nth(segment.counterpart, 0) }
+    for n in 0..length { counterparts.push(nth(segment.counterpart, n)) }
+  }
+
+  counterparts
+}
+
+fn nth(counterpart: Counterpart, n: Int) -> Counterpart {
+  :found(span, direction) = counterpart else return counterpart
+  at = if direction == :forward { span.start + n } else { span.end - 1 - n }
+  :found(Span(span.name, at, at + 1), direction)
+}
+
+fn successor(counterpart: Counterpart) -> Counterpart { nth(counterpart, 1) }
+
+test "every revision has the model's sequences" (seed: u32) {
+  for Twins { assembly, model } in history(seed, 80) {
+    expect assembly.sources().sorted() == model.sources.keys().sorted()
+    expect assembly.scaffolds().sorted() == model.scaffolds.keys().sorted()
+    for name, cells in model.scaffolds { expect cells_of(assembly.parts(name)) == cells }
+    for name in model.names() {
+      expect assembly.whole(name).end == model.length(name)
+      expect assembly.level(name) == model.level(name)
+    }
+  }
+}
+
+test "ranges are carried to any target as the model carries each of their positions" (seed: u32) {
+  var rng = random.new(seed)
+  for Twins { assembly, model } in history(seed, 40) {
+    atlas = model.atlas()
+    for name in model.names() {
+      span = random_span(edit rng, model, name)
+      target = pick(edit rng, targets_in(model))
+      expect spelled_out(span, assembly.lift(target).range(span)) == List.filled_by(
+        span.end - span.start,
+        n => atlas.counterpart(name, span.start + n, target),
+      )
+    }
+  }
+}
+
+test "a position that's carried to any sequence and back is where it started" (seed: u32) {
+  Twins { assembly, model } = history(seed, 60)[59]
+  for name in model.names() {
+    for target in targets_in(model) {
+      for at in 0..model.length(name) {
+        :found(there, direction) = assembly.lift(target).position(Position(name, at)) else continue
+        expect assembly.lift(:sequence(name)).position(Position(there.name, there.start))
+          == :found(Span(name, at, at + 1), direction)
+      }
+    }
+  }
+}

@@ -1,0 +1,90 @@
+// Makes random edits to an assembly and to a model, side by side. The world is small, so that edits
+// often run into each other.
+import random { Rng }
+import scaffolds { Assembly, Direction, Part, Span }
+import ./model { Model, cells_of }
+
+pub type Edit = add_source(Text, Int) | add_scaffold(Text, List<Part>)
+
+pub data Twins { assembly: Assembly, model: Model }
+
+const source_names: List<Text> = ["a", "b", "c", "d"]
+const scaffold_names: List<Text> = ["p", "q", "r", "s", "t", "u"]
+
+// Returns the revision after each of some edits. It checks that both accept the same ones.
+pub fn history(seed: u32, edits: Size) -> List<Twins> {
+  var rng = random.new(seed), now = Twins { assembly: Assembly.new(), model: Model {} }
+  var revisions = List<Twins>()
+  for _ in 0..edits {
+    next = random_edit(edit rng, now.model)
+    expected = edited(now.model, next)
+    expect (next, is_accepted(edit now.assembly, next)) == (next, expected is not none)
+    if expected is some(model) { now.model = model }
+    revisions.push(Twins { assembly: now.assembly.revision(), model: now.model })
+  }
+
+  revisions
+}
+
+fn is_accepted(edit assembly: Assembly, next: Edit) -> Bool {
+  {
+    match next {
+      :add_source(name, length) => assembly.add_source(name, length)
+      :add_scaffold(name, parts) => assembly.add_scaffold(name, parts)
+    }
+  } catch _ {
+    return false
+  }
+
+  true
+}
+
+// Returns the model after an edit, or none if the edit should be refused.
+fn edited(before: Model, next: Edit) -> Model? {
+  var model = before
+  match next {
+    :add_source(name, length) => {
+      if model.names().has(name) { return none }
+      model.sources[name] = length
+    }
+    :add_scaffold(name, parts) => {
+      if model.names().has(name) { return none }
+      model.scaffolds[name] = cells_of(parts)
+    }
+  }
+
+  if model.is_sound() { model } else { none }
+}
+
+fn random_edit(edit rng: Rng, model: Model) -> Edit {
+  if model.sources.is_empty() or rng.chance(0.1) {
+    return :add_source(pick(edit rng, source_names), 1 + rng.below(16))
+  }
+
+  :add_scaffold(pick(edit rng, scaffold_names), random_parts(edit rng, model, 1 + rng.below(4)))
+}
+
+fn random_parts(edit rng: Rng, model: Model, count: Size) -> List<Part> {
+  List.filled_by(count, _ => random_part(edit rng, model))
+}
+
+fn random_part(edit rng: Rng, model: Model) -> Part {
+  direction = pick(edit rng, Direction.all)
+  match rng.below(4) {
+    0 => :gap(1 + rng.below(3), if rng.chance(0.5) { :estimated } else { :known })
+    1 if not model.scaffolds.is_empty() =>
+      :scaffold(pick(edit rng, model.scaffolds.keys()), direction)
+    else => {
+      name = pick(edit rng, model.sources.keys())
+      start = rng.below(model.length(name))
+      :piece(Span(name, start, min(start + 1 + rng.below(5), model.length(name))), direction)
+    }
+  }
+}
+
+pub fn random_span(edit rng: Rng, model: Model, name: Str) -> Span {
+  (a, b) = (rng.below(model.length(name) + 1), rng.below(model.length(name) + 1))
+  Span(name, min(a, b), max(a, b))
+}
+
+pub fn pick<T: Copy>(edit rng: Rng, choices: [T]) -> T { choices[rng.below(choices.size)] }
