@@ -14,6 +14,9 @@ pub type Problem =
   // These positions of a source, or this whole scaffold, would be placed twice.
   | already_placed(Span)
   | would_be_empty(Text)
+  | would_contain_itself(Text)
+  // The edit would cut this smaller scaffold, before this position of it. Split it there first.
+  | inside_scaffold(Position)
   // A scaffold would have more positions than an Int can count.
   | too_long
 
@@ -29,6 +32,9 @@ Problem is Shown {
       :bad_length(length) => "a length has to be at least 1, but this one is {length}"
       :already_placed(span) => "{span} is already placed"
       :would_be_empty(name) => "{name} would be left empty"
+      :would_contain_itself(name) => "{name} would be put inside itself"
+      :inside_scaffold(cut) =>
+        "the edit would cut {cut.name}, which has to be split at {cut.at} first"
       :too_long => "a scaffold would have more than {Int.max_value()} positions"
     }
   }

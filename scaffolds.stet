@@ -6,7 +6,7 @@
 
 pub module
 
-part problem, placing, lift
+part problem, placing, lift, edits
 
 import ./core/forest { Id, Node }
 import ./core/layout { Layout, Placing }

@@ -20,7 +20,7 @@ pub type Placing =
   | gap(Int, GapKind)
 
 // What was taken apart to reach a node, from the top down.
-pub type Hole { layers: List<Layer> }
+type Hole { layers: List<Layer> }
 type Layer = after(Id) | before(Id) | within(Cover)
 
 pub fn Layout.new() -> Layout { Layout { forest: Forest.new(), sequences: SharedList.new() } }
@@ -39,6 +39,18 @@ pub fn Layout.add_source(edit self, label: Label, length: Int) {
 
 pub fn Layout.add_scaffold(edit self, label: Label, parts: [Placing]) {
   _ = @wrap(Cover { label }, @place_all(parts) else panic("a scaffold has parts"))
+}
+
+pub fn Layout.flip(edit self, label: Label, start: Int, end: Int) {
+  (hole, range) = @open_range(label, start, end)
+  if range is some(id) { @forest.turn(id, :reversed) }
+  @fill(hole, range)
+}
+
+pub fn Layout.replace(edit self, label: Label, start: Int, end: Int, parts: [Placing]) {
+  (hole, range) = @open_range(label, start, end)
+  @release(range)
+  @fill(hole, @place_all(parts))
 }
 
 fn Layout.wrap(edit self, cover: Cover, body: Id) -> Id {

@@ -2,9 +2,13 @@
 // often run into each other.
 import random { Rng }
 import scaffolds { Assembly, Direction, Part, Span }
-import ./model { Model, cells_of }
+import ./model { Model, cells_of, reversed_cells }
 
-pub type Edit = add_source(Text, Int) | add_scaffold(Text, List<Part>)
+pub type Edit =
+  | add_source(Text, Int)
+  | add_scaffold(Text, List<Part>)
+  | flip(Span)
+  | replace(Span, List<Part>)
 
 pub data Twins { assembly: Assembly, model: Model }
 
@@ -31,6 +35,8 @@ fn is_accepted(edit assembly: Assembly, next: Edit) -> Bool {
     match next {
       :add_source(name, length) => assembly.add_source(name, length)
       :add_scaffold(name, parts) => assembly.add_scaffold(name, parts)
+      :flip(span) => assembly.flip(span)
+      :replace(span, parts) => assembly.replace(span, parts)
     }
   } catch _ {
     return false
@@ -51,6 +57,18 @@ fn edited(before: Model, next: Edit) -> Model? {
       if model.names().has(name) { return none }
       model.scaffolds[name] = cells_of(parts)
     }
+    :flip(span) => {
+      (head, range, tail) = try model.around(span)
+      model.scaffolds[span.name] = head + reversed_cells(range) + tail
+    }
+    :replace(span, parts) => {
+      (head, range, tail) = try model.around(span)
+
+      // The parts have to be free while the range is still there.
+      model.scaffolds[span.name] = head + range + cells_of(parts) + tail
+      if not model.is_sound() { return none }
+      model.scaffolds[span.name] = head + cells_of(parts) + tail
+    }
   }
 
   if model.is_sound() { model } else { none }
@@ -61,7 +79,17 @@ fn random_edit(edit rng: Rng, model: Model) -> Edit {
     return :add_source(pick(edit rng, source_names), 1 + rng.below(16))
   }
 
-  :add_scaffold(pick(edit rng, scaffold_names), random_parts(edit rng, model, 1 + rng.below(4)))
+  new_name = pick(edit rng, scaffold_names)
+  if model.scaffolds.is_empty() or rng.chance(0.25) {
+    return :add_scaffold(new_name, random_parts(edit rng, model, 1 + rng.below(4)))
+  }
+
+  name = pick(edit rng, model.scaffolds.keys())
+  span = random_span(edit rng, model, name)
+  match rng.below(2) {
+    0 => :flip(span)
+    else => :replace(span, random_parts(edit rng, model, rng.below(4)))
+  }
 }
 
 fn random_parts(edit rng: Rng, model: Model, count: Size) -> List<Part> {

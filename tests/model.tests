@@ -66,6 +66,25 @@ pub fn Model.parent(self, name: Str) -> Text? {
   none
 }
 
+// Returns the index of the cell that begins at a position, or none if that's inside a cell.
+pub fn Model.index_at(self, name: Str, at: Int) -> Int? {
+  cells = @cells(name)
+  var start = 0
+  for index, cell in cells {
+    if start == at { return index }
+    start += @width(cell)
+  }
+
+  if start == at { cells.size } else { none }
+}
+
+// Returns the cells before a span of a scaffold, in it and after it, if it cuts none of them.
+pub fn Model.around(self, span: Span) -> (List<Cell>, List<Cell>, List<Cell>)? {
+  cells = try @scaffolds.get(span.name)
+  (start, end) = (try @index_at(span.name, span.start), try @index_at(span.name, span.end))
+  (copy cells[..start], copy cells[start..end], copy cells[end..])
+}
+
 // Nothing is placed twice, nothing is inside itself, and no scaffold is empty.
 pub fn Model.is_sound(self) -> Bool {
   var placed = Set<(Text, Int)>()

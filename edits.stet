@@ -1,0 +1,74 @@
+// Edits to scaffolds. Each makes all of its checks first, so one that's refused changes nothing.
+//
+// An edit may cut a piece or a gap anywhere. It never cuts a smaller scaffold, since each half
+// would need a name.
+part of scaffolds
+
+// Reverses a range of a scaffold, and everything that's in it.
+pub fn Assembly.flip(edit self, span: Span) fails Problem {
+  @layout.flip(@check_editable(span), span.start, span.end)
+}
+
+// Puts parts in a scaffold, before the given position. That may be the scaffold's length.
+pub fn Assembly.insert(edit self, before: Position, parts: [Part]) fails Problem {
+  @replace(Span(before.name, before.at, before.at), parts)
+}
+
+// Takes a range out of a scaffold. The pieces and scaffolds in it can then be placed again.
+pub fn Assembly.remove(edit self, span: Span) fails Problem { @replace(span, []) }
+
+// Removes a range and puts parts where it was, as when a gap is filled or estimated again. The
+// parts have to be free before the call.
+pub fn Assembly.replace(edit self, span: Span, parts: [Part]) fails Problem {
+  label = @check_editable(span)
+  if parts.is_empty() { @check_leaves_some(label, span) }
+  CheckedParts { placings, length } = @check_parts(parts)
+  top = @top_of(label)
+  if placings.any(part => part is :scaffold(placed, _) and @layout.id_of(placed) == top) {
+    fail Problem.would_contain_itself(@name_of(top))
+  }
+
+  _ = add_lengths(@node(top).length - (span.end - span.start), length)
+  @layout.replace(label, span.start, span.end, placings)
+}
+
+// Returns the label of the span's scaffold, if that can be cut at both ends of the span.
+fn Assembly.check_editable(self, span: Span) -> Label {
+  label = @scaffold_label(span.name)
+  _ = @check_span(span)
+  for at in [span.start, span.end] {
+    if @smallest_scaffold_cut(@layout.id_of(label), at) is some(position) {
+      fail Problem.inside_scaffold(position)
+    }
+  }
+
+  label
+}
+
+// If a cut before `at` would go through smaller scaffolds, says where it would cut the smallest.
+fn Assembly.smallest_scaffold_cut(self, scaffold: Id, at: Int) -> Position? {
+  if at == @node(scaffold).length { return none }
+  var after_cut = Spot { id: scaffold, at }
+  loop {
+    part = walk.part_at(@layout.forest, after_cut)
+    is_cut = walk.length_ahead(@layout.forest, part) < @node(part.id).length
+    if not is_cut or @node(part.id).shape is not :sequence(_, _) { break }
+    after_cut = part
+  }
+
+  if after_cut.id == scaffold { return none }
+  own_at = if after_cut.direction is :forward { after_cut.at } else { after_cut.at + 1 }
+  Position(@name_of(after_cut.id), own_at)
+}
+
+fn Assembly.check_leaves_some(self, label: Label, removed: Span) {
+  if removed.end - removed.start == @layout.node_of(label).length {
+    fail Problem.would_be_empty(removed.name)
+  }
+}
+
+// The top scaffold that holds this one, which may be itself.
+fn Assembly.top_of(self, scaffold: Label) -> Id {
+  start = Spot { id: @layout.id_of(scaffold), at: 0 }
+  walk.climb(@layout.forest, start, :top)?.id else panic("every scaffold has a top")
+}
