@@ -32,6 +32,44 @@ pub fn Assembly.replace(edit self, span: Span, parts: [Part]) fails Problem {
   @layout.replace(label, span.start, span.end, placings)
 }
 
+// Moves a range to before a position, in the same scaffold or another one. Both are counted as they
+// are before the move.
+pub fn Assembly.move(edit self, span: Span, before: Position, direction: Direction = :forward)
+    fails Problem {
+  origin = @check_editable(span)
+  destination = @check_editable(Span(before.name, before.at, before.at))
+  length = span.end - span.start
+  if length == 0 { return }
+  if origin == destination and (before.at == span.start or before.at == span.end) {
+    if direction is :reversed { @layout.flip(origin, span.start, span.end) }
+    return
+  }
+
+  // A smaller scaffold is wholly in the span or wholly out of it, so its first position will do.
+  is_inside = if origin == destination {
+    span.start < before.at < span.end
+  } else {
+    @position_in(origin, destination, 0) is some(at) and span.start <= at < span.end
+  }
+
+  if is_inside { fail Problem.would_contain_itself(before.name) }
+
+  @check_leaves_some(origin, span)
+  top = @top_of(destination)
+  if top != @top_of(origin) { _ = add_lengths(@node(top).length, length) }
+
+  // Taking the range out shortens each scaffold that holds it.
+  is_shifted = @position_in(destination, origin, span.start) is some(at) and at < before.at
+  landing = if is_shifted { before.at - length } else { before.at }
+  @layout.move(origin, span.start, span.end, destination, landing, direction)
+}
+
+// Where a position of `inner` is in `outer`, if that's the same scaffold or one that holds it.
+fn Assembly.position_in(self, outer: Label, inner: Label, at: Int) -> Int? {
+  spot = Spot { id: @layout.id_of(inner), at }
+  walk.climb(@layout.forest, spot, :sequence(@layout.id_of(outer)))?.at
+}
+
 // Returns the label of the span's scaffold, if that can be cut at both ends of the span.
 fn Assembly.check_editable(self, span: Span) -> Label {
   label = @scaffold_label(span.name)

@@ -53,6 +53,22 @@ pub fn Layout.replace(edit self, label: Label, start: Int, end: Int, parts: [Pla
   @fill(hole, @place_all(parts))
 }
 
+// `at` is counted once the range has been taken out.
+pub fn Layout.move(
+  edit self,
+  origin: Label,
+  start: Int,
+  end: Int,
+  destination: Label,
+  at: Int,
+  direction: Direction,
+) {
+  (left_behind, range) = @open_range(origin, start, end)
+  @fill(left_behind, none)
+  if range is some(id) { @forest.turn(id, direction) }
+  @fill(@open_range(destination, at, at).0, range)
+}
+
 fn Layout.wrap(edit self, cover: Cover, body: Id) -> Id {
   sequence = @forest.wrap(cover, body)
   while @sequences.size <= cover.label { @sequences.push(none) }

@@ -55,3 +55,32 @@ test "it's the top scaffold whose length has to fit" {
   assembly.replace(Span("s", 60, 70), [:gap(room + 10, :known)])
   expect assembly.whole("chr").end == Int.max_value()
 }
+
+test "a range is moved within its scaffold, by positions from before the move" {
+  var assembly = sample()
+  assembly.move(Span("s", 0, 20), Position("s", 70), :reversed)
+  expect assembly.parts("s") == [
+    piece("a", 20, 60),
+    :gap(10, :estimated),
+    piece("a", 0, 20, :reversed),
+    piece("b", 10, 50, :reversed),
+  ]
+}
+
+test "a range is moved out to the larger scaffold, and back in" {
+  var assembly = sample()
+  assembly.move(Span("s", 0, 60), Position("chr", 145))
+  expect assembly.parts("chr")[2..] == [:scaffold("s", :reversed), piece("a", 0, 60)]
+  assembly.move(Span("chr", 85, 145), Position("s", 0))
+  expect assembly.parts("s") == sample().parts("s")
+}
+
+test "a move can't put a range inside itself, empty its scaffold or make one too long" {
+  var assembly = sample()
+  expect assembly.move(Span("s", 0, 20), Position("s", 10)) fails :would_contain_itself("s")
+  expect assembly.move(Span("chr", 35, 145), Position("s", 110)) fails :would_contain_itself("s")
+  expect assembly.move(Span("s", 0, 110), Position("chr", 0)) fails :would_be_empty("s")
+  assembly.add_scaffold("long", [:gap(Int.max_value(), :known)])
+  expect assembly.move(Span("s", 0, 1), Position("long", 0)) fails :too_long
+  assembly.move(Span("long", 0, 1), Position("long", 5))
+}

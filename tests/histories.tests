@@ -1,14 +1,15 @@
 // Makes random edits to an assembly and to a model, side by side. The world is small, so that edits
 // often run into each other.
 import random { Rng }
-import scaffolds { Assembly, Direction, Part, Span }
-import ./model { Model, cells_of, reversed_cells }
+import scaffolds { Assembly, Direction, Part, Position, Span }
+import ./model { Model, cells_of, facing }
 
 pub type Edit =
   | add_source(Text, Int)
   | add_scaffold(Text, List<Part>)
   | flip(Span)
   | replace(Span, List<Part>)
+  | move(Span, Position, Direction)
 
 pub data Twins { assembly: Assembly, model: Model }
 
@@ -37,6 +38,7 @@ fn is_accepted(edit assembly: Assembly, next: Edit) -> Bool {
       :add_scaffold(name, parts) => assembly.add_scaffold(name, parts)
       :flip(span) => assembly.flip(span)
       :replace(span, parts) => assembly.replace(span, parts)
+      :move(span, to, direction) => assembly.move(span, to, direction)
     }
   } catch _ {
     return false
@@ -59,7 +61,7 @@ fn edited(before: Model, next: Edit) -> Model? {
     }
     :flip(span) => {
       (head, range, tail) = try model.around(span)
-      model.scaffolds[span.name] = head + reversed_cells(range) + tail
+      model.scaffolds[span.name] = head + facing(range, :reversed) + tail
     }
     :replace(span, parts) => {
       (head, range, tail) = try model.around(span)
@@ -68,6 +70,18 @@ fn edited(before: Model, next: Edit) -> Model? {
       model.scaffolds[span.name] = head + range + cells_of(parts) + tail
       if not model.is_sound() { return none }
       model.scaffolds[span.name] = head + cells_of(parts) + tail
+    }
+    :move(span, to, direction) => {
+      (head, range, tail) = try model.around(span)
+      var index = try model.index_at(to.name, to.at)
+      if to.name == span.name and index > head.size {
+        if index < head.size + range.size { return none }
+        index -= range.size
+      }
+
+      model.scaffolds[span.name] = head + tail
+      rest = model.cells(to.name)
+      model.scaffolds[to.name] = rest[..index] + facing(range, direction) + rest[index..]
     }
   }
 
@@ -86,8 +100,11 @@ fn random_edit(edit rng: Rng, model: Model) -> Edit {
 
   name = pick(edit rng, model.scaffolds.keys())
   span = random_span(edit rng, model, name)
-  match rng.below(2) {
+  other = pick(edit rng, model.scaffolds.keys())
+  position = Position(other, rng.below(model.length(other) + 1))
+  match rng.below(3) {
     0 => :flip(span)
+    1 => :move(span, position, pick(edit rng, Direction.all))
     else => :replace(span, random_parts(edit rng, model, rng.below(4)))
   }
 }

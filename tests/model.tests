@@ -15,7 +15,8 @@ pub fn opposite(direction: Direction) -> Direction {
   if direction == :forward { :reversed } else { :forward }
 }
 
-pub fn reversed_cells(cells: [Cell]) -> List<Cell> {
+pub fn facing(cells: [Cell], way: Direction) -> List<Cell> {
+  if way == :forward { return cells }
   cells.reversed().map(cell => match cell {
     :item(name, at, direction) => Cell.item(name, at, opposite(direction))
     :scaffold(name, direction) => Cell.scaffold(name, opposite(direction))
@@ -30,7 +31,7 @@ pub fn cells_of(parts: [Part]) -> List<Cell> {
       :piece(span, direction) => {
         items =
           List.filled_by(span.end - span.start, n => Cell.item(span.name, span.start + n, :forward))
-        cells.append(if direction == :forward { items } else { reversed_cells(items) })
+        cells.append(facing(items, direction))
       }
       :scaffold(name, direction) => cells.push(:scaffold(name, direction))
       :gap(length, kind) => cells.append(List.filled(length, Cell.gap(kind)))
