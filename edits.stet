@@ -21,7 +21,7 @@ pub fn Assembly.remove(edit self, span: Span) fails Problem { @replace(span, [])
 // parts have to be free before the call.
 pub fn Assembly.replace(edit self, span: Span, parts: [Part]) fails Problem {
   label = @check_editable(span)
-  if parts.is_empty() { @check_leaves_some(label, span) }
+  if parts.is_empty() { @check_leaves_some(span) }
   CheckedParts { placings, length } = @check_parts(parts)
   top = @top_of(label)
   if placings.any(part => part is :scaffold(placed, _) and @layout.id_of(placed) == top) {
@@ -54,7 +54,7 @@ pub fn Assembly.move(edit self, span: Span, before: Position, direction: Directi
 
   if is_inside { fail Problem.would_contain_itself(before.name) }
 
-  @check_leaves_some(origin, span)
+  @check_leaves_some(span)
   top = @top_of(destination)
   if top != @top_of(origin) { _ = add_lengths(@node(top).length, length) }
 
@@ -99,8 +99,8 @@ fn Assembly.smallest_scaffold_cut(self, scaffold: Id, at: Int) -> Position? {
   Position(@name_of(after_cut.id), own_at)
 }
 
-fn Assembly.check_leaves_some(self, label: Label, removed: Span) {
-  if removed.end - removed.start == @layout.node_of(label).length {
+fn Assembly.check_leaves_some(self, removed: Span) {
+  if removed.end - removed.start == @node_named(removed.name).length {
     fail Problem.would_be_empty(removed.name)
   }
 }

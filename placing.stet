@@ -21,6 +21,17 @@ pub fn Assembly.parts(self, name: Str) -> List<Part> fails Problem {
   parts
 }
 
+// Where a scaffold is in the larger one that it's placed in.
+pub data Placement { span: Span, direction: Direction }
+
+// Returns none for a top scaffold.
+pub fn Assembly.placement(self, name: Str) -> Placement? fails Problem {
+  id = @layout.id_of(@scaffold_label(name))
+  above = try walk.step_up(@layout.forest, Spot { id, at: 0 })
+  start = walk.climb(@layout.forest, above, :nearest) else panic("every tree is in a sequence")
+  Placement { span: @span_from(start, @node(id).length), direction: start.direction }
+}
+
 // Describes the part that begins at a spot.
 fn Assembly.part_from(self, spot: Spot) -> Part {
   node = @node(spot.id)

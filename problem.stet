@@ -15,6 +15,8 @@ pub type Problem =
   | already_placed(Span)
   | would_be_empty(Text)
   | would_contain_itself(Text)
+  // Two scaffolds can't be joined, since they're the same one, or one holds the other.
+  | not_separate(Text, Text)
   // The edit would cut this smaller scaffold, before this position of it. Split it there first.
   | inside_scaffold(Position)
   // A scaffold would have more positions than an Int can count.
@@ -33,6 +35,7 @@ Problem is Shown {
       :already_placed(span) => "{span} is already placed"
       :would_be_empty(name) => "{name} would be left empty"
       :would_contain_itself(name) => "{name} would be put inside itself"
+      :not_separate(first, second) => "{first} and {second} aren't separate scaffolds"
       :inside_scaffold(cut) =>
         "the edit would cut {cut.name}, which has to be split at {cut.at} first"
       :too_long => "a scaffold would have more than {Int.max_value()} positions"

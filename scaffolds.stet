@@ -6,7 +6,7 @@
 
 pub module
 
-part problem, placing, lift, edits
+part problem, placing, lift, edits, joins
 
 import ./core/forest { Id, Node }
 import ./core/layout { Layout, Placing }

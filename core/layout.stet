@@ -23,6 +23,8 @@ pub type Placing =
 type Hole { layers: List<Layer> }
 type Layer = after(Id) | before(Id) | within(Cover)
 
+fn Hole.is_at_top(self) -> Bool { @layers.is_empty() }
+
 pub fn Layout.new() -> Layout { Layout { forest: Forest.new(), sequences: SharedList.new() } }
 
 pub fn Layout.find(self, label: Label) -> Id? {
@@ -67,6 +69,32 @@ pub fn Layout.move(
   @fill(left_behind, none)
   if range is some(id) { @forest.turn(id, direction) }
   @fill(@open_range(destination, at, at).0, range)
+}
+
+pub fn Layout.split(edit self, label: Label, at: Int, new_label: Label) {
+  (hole, cover, body) = @open_contents(label)
+  (some(head), some(tail)) = @cut(body, at) else panic("neither half is empty")
+  first = @wrap(cover, head)
+  second = @wrap(Cover { ..cover, label: new_label }, tail)
+  if hole.is_at_top() { return }
+  (left, right) = if cover.direction is :forward { (first, second) } else { (second, first) }
+  @fill(hole, @forest.link(left, right))
+}
+
+pub fn Layout.join(edit self, first: Label, between: [Placing], second: Label) {
+  (hole, _, body) = @open_contents(second)
+  @fill(hole, none)
+  gap = @place_all(between)
+  added = concat_optional(edit @forest, gap, body)
+  end = @node_of(first).length
+  @fill(@open_range(first, end, end).0, added)
+}
+
+pub fn Layout.dissolve(edit self, label: Label) {
+  (hole, cover, body) = @open_contents(label)
+  if hole.is_at_top() { return @release(body) }
+  @forest.turn(body, cover.direction)
+  @fill(hole, body)
 }
 
 fn Layout.wrap(edit self, cover: Cover, body: Id) -> Id {
@@ -141,11 +169,18 @@ fn Layout.open(edit self, id: Id) -> Hole {
   Hole { layers }
 }
 
+// Takes a sequence out of whatever holds it, and then takes its contents out of it.
+fn Layout.open_contents(edit self, label: Label) -> (Hole, Cover, Id) {
+  sequence = @id_of(label)
+  hole = @open(sequence)
+  (cover, body) = @unwrap(sequence)
+  (hole, cover, body)
+}
+
 // Takes a range out of a sequence. Neither of its ends may be inside a smaller scaffold.
 fn Layout.open_range(edit self, label: Label, start: Int, end: Int) -> (Hole, Id?) {
-  sequence = @id_of(label)
-  var hole = @open(sequence)
-  (cover, body) = @unwrap(sequence)
+  (outer, cover, body) = @open_contents(label)
+  var hole = outer
   hole.layers.push(:within(cover))
   (rest, tail) = @cut(body, end)
   (head, range) = @cut(rest, start)

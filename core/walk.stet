@@ -6,7 +6,7 @@ import ./terms { Direction, GapKind }
 pub data Spot { id: Id, at: Int, direction: Direction = :forward }
 
 // The sequences that a position may be carried to.
-pub type Goal = top | level(Int) | sequence(Id)
+pub type Goal = nearest | top | level(Int) | sequence(Id)
 
 pub type Landing = found(Spot) | gap(GapKind) | unplaced | elsewhere
 
@@ -94,6 +94,7 @@ pub fn level_of(sequence: Node) -> Int {
 
 fn meets(node: Node, id: Id, goal: Goal) -> Bool {
   node.shape is :sequence(_, _) and match goal {
+    :nearest => true
     :top => node.parent is none and not node.in_source
     :level(level) => level_of(node) == level
     :sequence(wanted) => id == wanted

@@ -38,7 +38,11 @@ test "every revision has the model's sequences" (seed: u32) {
   for Twins { assembly, model } in history(seed, 80) {
     expect assembly.sources().sorted() == model.sources.keys().sorted()
     expect assembly.scaffolds().sorted() == model.scaffolds.keys().sorted()
-    for name, cells in model.scaffolds { expect cells_of(assembly.parts(name)) == cells }
+    for name, cells in model.scaffolds {
+      expect cells_of(assembly.parts(name)) == cells
+      expect assembly.placement(name)?.span.name == model.parent(name)
+    }
+
     for name in model.names() {
       expect assembly.whole(name).end == model.length(name)
       expect assembly.level(name) == model.level(name)

@@ -1,8 +1,8 @@
 // Makes random edits to an assembly and to a model, side by side. The world is small, so that edits
 // often run into each other.
 import random { Rng }
-import scaffolds { Assembly, Direction, Part, Position, Span }
-import ./model { Model, cells_of, facing }
+import scaffolds { Assembly, Direction, GapKind, Joint, Part, Position, Span }
+import ./model { Cell, Model, cells_of, facing }
 
 pub type Edit =
   | add_source(Text, Int)
@@ -10,6 +10,9 @@ pub type Edit =
   | flip(Span)
   | replace(Span, List<Part>)
   | move(Span, Position, Direction)
+  | split(Position, Text)
+  | join(Text, Joint, Text)
+  | dissolve(Text)
 
 pub data Twins { assembly: Assembly, model: Model }
 
@@ -39,6 +42,9 @@ fn is_accepted(edit assembly: Assembly, next: Edit) -> Bool {
       :flip(span) => assembly.flip(span)
       :replace(span, parts) => assembly.replace(span, parts)
       :move(span, to, direction) => assembly.move(span, to, direction)
+      :split(position, new_name) => assembly.split(position, new_name)
+      :join(first, joint, second) => assembly.join(first, joint, second)
+      :dissolve(name) => assembly.dissolve(name)
     }
   } catch _ {
     return false
@@ -83,6 +89,27 @@ fn edited(before: Model, next: Edit) -> Model? {
       rest = model.cells(to.name)
       model.scaffolds[to.name] = rest[..index] + facing(range, direction) + rest[index..]
     }
+    :split(Position { name, at }, new_name) => {
+      if model.names().has(new_name) { return none }
+      (head, _, tail) = try model.around(Span(name, at, at))
+      model.substitute(name, [:scaffold(name, :forward), :scaffold(new_name, :forward)])
+      model.scaffolds[name] = head
+      model.scaffolds[new_name] = tail
+    }
+    :join(first, joint, second) => {
+      if model.holds(first, second) or model.holds(second, first) { return none }
+      if joint is :gap(length, kind) {
+        model.scaffolds[first] += List.filled(length, Cell.gap(kind))
+      }
+
+      model.scaffolds[first] += before.cells(second)
+      model.substitute(second, [])
+      _ = model.scaffolds.swap_remove(second)
+    }
+    :dissolve(name) => {
+      model.substitute(name, before.cells(name))
+      _ = model.scaffolds.swap_remove(name)
+    }
   }
 
   if model.is_sound() { model } else { none }
@@ -102,9 +129,16 @@ fn random_edit(edit rng: Rng, model: Model) -> Edit {
   span = random_span(edit rng, model, name)
   other = pick(edit rng, model.scaffolds.keys())
   position = Position(other, rng.below(model.length(other) + 1))
-  match rng.below(3) {
-    0 => :flip(span)
-    1 => :move(span, position, pick(edit rng, Direction.all))
+  match rng.below(12) {
+    0..=1 => :flip(span)
+    2..=4 => :move(span, position, pick(edit rng, Direction.all))
+    5..=6 => :split(position, new_name)
+    7 => :join(
+      name,
+      if rng.chance(0.5) { :touching } else { :gap(2, pick(edit rng, GapKind.all)) },
+      other,
+    )
+    8 => :dissolve(name)
     else => :replace(span, random_parts(edit rng, model, rng.below(4)))
   }
 }

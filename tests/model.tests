@@ -67,6 +67,19 @@ pub fn Model.parent(self, name: Str) -> Text? {
   none
 }
 
+// Whether `inner` is `outer`, or is somewhere inside it.
+pub fn Model.holds(self, outer: Str, inner: Str) -> Bool {
+  outer == inner or (@parent(inner) is some(parent) and @holds(outer, parent))
+}
+
+// Puts other cells wherever a scaffold is placed, facing the way that it did.
+pub fn Model.substitute(edit self, name: Str, others: [Cell]) {
+  parent = @parent(name) else return
+  @scaffolds[parent] = @cells(parent).flat_map(cell => {
+    if cell is :scaffold(inner, way) and inner == name { facing(others, way) } else { [cell] }
+  })
+}
+
 // Returns the index of the cell that begins at a position, or none if that's inside a cell.
 pub fn Model.index_at(self, name: Str, at: Int) -> Int? {
   cells = @cells(name)
