@@ -1,4 +1,4 @@
-// Carries positions and ranges from one sequence to others.
+// Carries positions and ranges from one sequence to others, in the same revision or another.
 part of scaffolds
 
 // Where to carry things.
@@ -14,23 +14,32 @@ pub type Target =
 pub type Counterpart =
   // If the direction is `:reversed`, the range's first position is the span's last.
   | found(Span, Direction)
-  // It's in a gap that the target doesn't have.
+  // It's in a gap that the target doesn't have. Another revision never has the same gap.
   | gap(GapKind)
   // Its items aren't placed in any scaffold.
   | unplaced
   // Its items are placed, but not in the target.
   | elsewhere
+  // The other revision doesn't have the source that its items are from.
+  | missing_source
 
 // Part of a range that was carried, and what it became.
 pub data Segment { span: Span, counterpart: Counterpart }
 
-// A way from any sequence of a revision to a target.
-pub type Lift { origin: read Assembly, goal: Goal }
+// A way from any sequence of a revision to a target, which may be in another revision.
+pub type Lift { origin: read Assembly, other: read Assembly?, goal: Goal }
 
 pub fn Assembly.lift(self, target: Target) -> Lift fails Problem {
   from self
 
-  Lift { origin: self, goal: @goal_for(target) }
+  Lift { origin: self, other: none, goal: @goal_for(target) }
+}
+
+// The other revision may be earlier, later or built separately. Their sources are matched by name.
+pub fn Assembly.lift_to(self, other: Assembly, target: Target = :top) -> Lift fails Problem {
+  from self, other
+
+  Lift { origin: self, other, goal: other.goal_for(target) }
 }
 
 // Carries a range to the top scaffolds.
@@ -39,6 +48,11 @@ pub fn Assembly.up(self, span: Span) -> List<Segment> fails Problem { @lift(:top
 // Carries a range to the sources.
 pub fn Assembly.down(self, span: Span) -> List<Segment> fails Problem {
   @lift(:sources).range(span)
+}
+
+// Carries a range to the top scaffolds of another revision.
+pub fn Assembly.across(self, span: Span, other: Assembly) -> List<Segment> fails Problem {
+  @lift_to(other).range(span)
 }
 
 // Returns segments that cover the span exactly, in its order. Each is as long as it can be.
@@ -61,13 +75,33 @@ pub fn Lift.position(self, position: Position) -> Counterpart fails Problem {
 
 // Carries the positions from a spot on that go together, up to a limit, and says how many they are.
 fn Lift.carry_run(self, spot: Spot, limit: Int) -> (Counterpart, Int) {
-  @origin.describe(walk.carry(@origin.layout.forest, spot, @goal), limit)
+  other = @other else return @origin.carry_run(spot, @goal, limit)
+
+  // Revisions have only their sources in common, so the way across goes through those.
+  down = walk.carry(@origin.layout.forest, spot, :level(0))
+  length = min(down.length, limit)
+  item = match down.landing {
+    :found(item) => item
+    :gap(kind) => return (:gap(kind), length)
+    else => panic("every position is an item of a source, or is in a gap")
+  }
+
+  name = @origin.name_of(item.id)
+  id = other.find_source(name) else return (:missing_source, length)
+  if other.node(id).length != @origin.node(item.id).length { fail Problem.source_differs(name) }
+  other.carry_run(Spot { ..item, id }, @goal, length)
 }
 
-fn Assembly.describe(self, run: Run, limit: Int) -> (Counterpart, Int) {
+fn Assembly.find_source(self, name: Str) -> Id? {
+  id = try @layout.find(try @names.find(name))
+  if @node(id).in_source { id } else { none }
+}
+
+fn Assembly.carry_run(self, spot: Spot, goal: Goal, limit: Int) -> (Counterpart, Int) {
+  run = walk.carry(@layout.forest, spot, goal)
   length = min(run.length, limit)
   counterpart: Counterpart = match run.landing {
-    :found(spot) => :found(@span_from(spot, length), spot.direction)
+    :found(start) => :found(@span_from(start, length), start.direction)
     :gap(kind) => :gap(kind)
     :unplaced => :unplaced
     :elsewhere => :elsewhere

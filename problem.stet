@@ -21,6 +21,8 @@ pub type Problem =
   | inside_scaffold(Position)
   // A scaffold would have more positions than an Int can count.
   | too_long
+  // Two revisions give this source different lengths, so its positions can't be the same items.
+  | source_differs(Text)
 
 Problem is Shown {
   fn text(self) -> Text {
@@ -39,6 +41,7 @@ Problem is Shown {
       :inside_scaffold(cut) =>
         "the edit would cut {cut.name}, which has to be split at {cut.at} first"
       :too_long => "a scaffold would have more than {Int.max_value()} positions"
+      :source_differs(name) => "the revisions have different lengths for the source {name}"
     }
   }
 }

@@ -12,7 +12,7 @@ import ./core/forest { Id, Node }
 import ./core/layout { Layout, Placing }
 import ./core/names { Label, Names }
 import ./core/terms
-import ./core/walk { Goal, Run, Spot }
+import ./core/walk { Goal, Spot }
 
 pub type Direction = terms.Direction
 pub type GapKind = terms.GapKind

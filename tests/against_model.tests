@@ -77,3 +77,22 @@ test "a position that's carried to any sequence and back is where it started" (s
     }
   }
 }
+
+test "ranges are carried between any two revisions as the model carries them" (seed: u32) {
+  var rng = random.new(seed)
+  revisions = history(seed, 60)
+  for _ in 0..15 {
+    (origin, other) = (pick(edit rng, revisions), pick(edit rng, revisions))
+    (atlas, other_atlas) = (origin.model.atlas(), other.model.atlas())
+    for name in origin.model.names() {
+      span = random_span(edit rng, origin.model, name)
+      target = pick(edit rng, targets_in(other.model))
+      expected = List.filled_by(
+        span.end - span.start,
+        n => atlas.across(name, span.start + n, other_atlas, target),
+      )
+      expect spelled_out(span, origin.assembly.lift_to(other.assembly, target).range(span))
+        == expected
+    }
+  }
+}

@@ -188,3 +188,13 @@ pub fn Atlas.counterpart(self, name: Str, at: Int, target: Target) -> Counterpar
   if row.gap is some(kind) { return :gap(kind) }
   if row.places.size == 1 { :unplaced } else { :elsewhere }
 }
+
+// The counterpart of a position in another revision.
+pub fn Atlas.across(self, name: Str, at: Int, other: Atlas, target: Target) -> Counterpart {
+  down = @counterpart(name, at, :sources)
+  :found(item, first_way) = down else return down
+  if not other.model.sources.has(item.name) { return :missing_source }
+  up = other.counterpart(item.name, item.start, target)
+  :found(span, second_way) = up else return up
+  :found(span, if first_way == second_way { :forward } else { :reversed })
+}
