@@ -6,7 +6,7 @@
 
 pub module
 
-part problem, placing, lift, edits, joins
+part problem, placing, lift, edits, joins, distance
 
 import ./core/forest { Id, Node }
 import ./core/layout { Layout, Placing }

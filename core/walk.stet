@@ -111,3 +111,27 @@ pub fn part_at(forest: Forest, in_sequence: Spot) -> Spot {
 
   spot
 }
+
+// Whether any position of a node from `first` to `last`, inclusive, is in an estimated gap.
+pub fn has_estimate(forest: Forest, id: Id, first: Int, last: Int) -> Bool {
+  before = estimated_behind(forest, Spot { id, at: first })
+  after = estimated_behind(forest, Spot { id, at: last, direction: :reversed })
+  before + after < forest.node(id).estimated
+}
+
+// Counts the positions of the spot's node that are behind the spot and in estimated gaps.
+fn estimated_behind(forest: Forest, start: Spot) -> Int {
+  var spot = start, count = 0
+  while step_down(forest, spot) is some(below) {
+    if forest.node(spot.id).shape is :pair(left, right) {
+      behind = if spot.direction is :forward { left } else { right }
+      if below.id != behind { count += forest.node(behind).estimated }
+    }
+
+    spot = below
+  }
+
+  leaf = forest.node(spot.id)
+  if leaf.shape is :gap(:estimated) { count += leaf.length - length_ahead(forest, spot) }
+  count
+}

@@ -1,9 +1,9 @@
 // Every revision of a history is checked only after the whole history is made. So these also test
 // that later edits leave it alone, and that a refused edit changes nothing.
 import random
-import scaffolds { Counterpart, Position, Segment, Span, Target }
+import scaffolds { Counterpart, Distance, Position, Segment, Span, Target }
 import ./histories { Twins, history, pick, random_span }
-import ./model { Model, cells_of }
+import ./model { Atlas, Model, cells_of }
 
 fn targets_in(model: Model) -> List<Target> {
   var targets: List<Target> = [:sources, :top, :level(0), :level(1), :level(2), :level(3)]
@@ -93,6 +93,35 @@ test "ranges are carried between any two revisions as the model carries them" (s
       )
       expect spelled_out(span, origin.assembly.lift_to(other.assembly, target).range(span))
         == expected
+    }
+  }
+}
+
+fn expected_distance(atlas: Atlas, length: Int, covered: Span) -> Distance {
+  gaps =
+    List.filled_by(covered.end - covered.start, n => atlas.row(covered.name, covered.start + n).gap)
+  if gaps.has(:estimated) { :uncertain(length) } else { :exact(length) }
+}
+
+test "lengths and distances are uncertain exactly when the model finds an estimate" (seed: u32) {
+  var rng = random.new(seed)
+  for Twins { assembly, model } in history(seed, 40) {
+    atlas = model.atlas()
+    for name in model.names() {
+      span = random_span(edit rng, model, name)
+      expect assembly.length(span) == expected_distance(atlas, span.end - span.start, span)
+
+      other_name = pick(edit rng, model.names())
+      one = Position(name, rng.below(model.length(name)))
+      other = Position(other_name, rng.below(model.length(other_name)))
+      tops = (atlas.counterpart(name, one.at, :top), atlas.counterpart(other_name, other.at, :top))
+      if tops is (:found(a, _), :found(b, _)) and a.name == b.name {
+        covered = Span(a.name, min(a.start, b.start), max(a.end, b.end))
+        expect assembly.distance(one, other)
+          == expected_distance(atlas, (a.start - b.start).abs(), covered)
+      } else {
+        expect assembly.distance(one, other) is none
+      }
     }
   }
 }
