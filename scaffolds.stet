@@ -6,7 +6,7 @@
 
 pub module
 
-part problem, placing, lift, edits, joins, distance
+part problem, placing, lift, edits, joins, distance, features
 
 import ./core/forest { Id, Node }
 import ./core/layout { Layout, Placing }

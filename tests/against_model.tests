@@ -1,9 +1,11 @@
 // Every revision of a history is checked only after the whole history is made. So these also test
 // that later edits leave it alone, and that a refused edit changes nothing.
 import random
-import scaffolds { Counterpart, Distance, Position, Segment, Span, Target }
+import scaffolds {
+  Counterpart, Direction, Distance, Feature, Fragment, Position, Segment, Span, Target,
+}
 import ./histories { Twins, history, pick, random_span }
-import ./model { Atlas, Model, cells_of }
+import ./model { Atlas, Cell, Model, cells_of, facing }
 
 fn targets_in(model: Model) -> List<Target> {
   var targets: List<Target> = [:sources, :top, :level(0), :level(1), :level(2), :level(3)]
@@ -122,6 +124,50 @@ test "lengths and distances are uncertain exactly when the model finds an estima
       } else {
         expect assembly.distance(one, other) is none
       }
+    }
+  }
+}
+
+// The items that a feature reads, in its own direction, leaving out its gaps.
+fn reading(atlas: Atlas, feature: Feature) -> List<Cell> {
+  Span { name, start, end } = feature.span
+  var items = List<Cell>()
+  for at in start..end {
+    if atlas.counterpart(name, at, :sources) is :found(item, way) {
+      items.push(:item(item.name, item.start, way))
+    }
+  }
+
+  facing(items, feature.direction)
+}
+
+test "what arrives of a feature reads the same items, and the rest is reported" (seed: u32) {
+  var rng = random.new(seed)
+  revisions = history(seed, 60)
+  for _ in 0..15 {
+    at = rng.below(55)
+    (origin, other) = (revisions[at], revisions[at + rng.below(6)])
+    (atlas, other_atlas) = (origin.model.atlas(), other.model.atlas())
+    for name in origin.model.names() {
+      span = random_span(edit rng, origin.model, name)
+      if span.start == span.end { continue }
+      feature = Feature { span, direction: pick(edit rng, Direction.all) }
+      var fragments = List<Fragment>(), missing = List<Segment>()
+      match origin.assembly.lift_to(other.assembly).feature(feature) {
+        :whole(arrived) => fragments.push(Fragment { origin: span, feature: arrived })
+        :broken(arrived, rest) => (fragments, missing) = (arrived, rest)
+        :lost(rest) => missing = rest
+      }
+
+      for fragment in fragments {
+        expect reading(other_atlas, fragment.feature)
+          == reading(atlas, Feature { ..feature, span: fragment.origin })
+      }
+
+      expect missing.all(segment => segment.counterpart is not :found(_, _))
+      parts = fragments.map(fragment => fragment.origin) + missing.map(segment => segment.span)
+      covered = parts.flat_map(part => List.filled_by(part.end - part.start, n => part.start + n))
+      expect covered.sorted() == List.filled_by(span.end - span.start, n => span.start + n)
     }
   }
 }
