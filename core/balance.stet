@@ -3,6 +3,7 @@
 import ./forest { Forest, Id }
 
 // Joins two trees, in time that grows with the difference in their heights.
+// allow(may-not-terminate): each call goes one pair further down a balanced tree
 pub fn concat(edit forest: Forest, left: Id, right: Id) -> Id {
   if is_much_taller(forest, left, right) {
     (outer, inner) = forest.unlink(left)
@@ -23,6 +24,7 @@ pub fn concat_optional(edit forest: Forest, left: Id?, right: Id?) -> Id? {
 }
 
 // Joins leaves, in time that grows with their number.
+// allow(may-not-terminate): each call has half of the leaves
 pub fn concat_all(edit forest: Forest, leaves: [Id]) -> Id? {
   if leaves.size <= 1 { return leaves.first() }
   left = concat_all(edit forest, leaves[..leaves.size / 2])

@@ -137,6 +137,7 @@ fn Layout.add_piece(edit self, source: Label, start: Int, end: Int) -> Id {
 }
 
 // Takes a tree apart. Its pieces and scaffolds are then free to be placed again.
+// allow(may-not-terminate): each call goes one pair further down a balanced tree
 fn Layout.release(edit self, tree: Id?) {
   id = tree else return
   node = @forest.node(id)
@@ -201,6 +202,7 @@ fn Layout.fill(edit self, take hole: Hole, contents: Id?) {
 }
 
 // Parts a tree into its first `at` positions and the rest.
+// allow(may-not-terminate): each call goes one pair further down a balanced tree
 fn Layout.cut(edit self, tree: Id?, at: Int) -> (Id?, Id?) {
   if at == 0 { return (none, tree) }
   id = tree else panic("a cut is inside its tree")
@@ -221,6 +223,7 @@ fn Layout.cut(edit self, tree: Id?, at: Int) -> (Id?, Id?) {
   }
 }
 
+// allow(may-not-terminate): only a piece calls this again, and for a stretch
 fn Layout.cut_leaf(edit self, leaf: Id, at: Int) -> (Id, Id) {
   Node { shape, length, direction, .. } = @forest.node(leaf)
   own_at = if direction is :forward { at } else { length - at }
