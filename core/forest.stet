@@ -41,37 +41,49 @@ pub data Node {
   direction: Direction = :forward,
 }
 
-pub type Forest { nodes: SharedList<Node> = SharedList.new(), first_vacant: Id? = none }
+pub type Forest { slots: Slots = Slots {} }
+  claim every id in 0..@slots.nodes.items.size { is_sound(@slots.nodes.items, id) }
+
+// The nodes, apart from the claim, which an edit breaks between its first write and its last.
+type Slots { nodes: SharedList<Node> = SharedList.new(), first_vacant: Id? = none }
 
 pub fn Forest.new() -> Forest { Forest {} }
 
-pub fn Forest.node(self, id: Id) -> read Node { @nodes.get(id) }
+pub fn Forest.node(self, id: Id) -> read Node {
+  claim id < @nodes().size and result == @nodes()[id]
+
+  @slots.nodes.get(id)
+}
 
 // The number of nodes that there's memory for, including the vacant ones.
-pub fn Forest.capacity(self) -> Size { @nodes.size }
+pub fn Forest.capacity(self) -> Size { @slots.nodes.size }
 
 fn Forest.is_root(self, id: Id) -> Bool {
-  id < @nodes.size and @node(id).parent is none and @node(id).shape is not :vacant(_)
+  id < @capacity() and @node(id).parent is none and @node(id).shape is not :vacant(_)
 }
 
 pub fn Forest.add_stretch(edit self, length: Int) -> Id {
   require length >= 1
 
-  @store(Node { shape: :stretch(none), length, in_source: true })
+  @slots.store(Node { shape: :stretch(none), length, in_source: true })
 }
 
 pub fn Forest.add_gap(edit self, length: Int, kind: GapKind) -> Id {
   require length >= 1
 
-  @store(Node { shape: :gap(kind), length, estimated: if kind is :estimated { length } else { 0 } })
+  @slots.store(Node {
+    shape: :gap(kind),
+    length,
+    estimated: if kind is :estimated { length } else { 0 },
+  })
 }
 
 // Returns a new piece that places the stretch.
 pub fn Forest.add_piece(edit self, stretch: Id) -> Id {
-  require stretch < @nodes.size and @node(stretch).shape is :stretch(none)
+  require stretch < @capacity() and @node(stretch).shape is :stretch(none)
 
-  piece = @store(Node { shape: :piece(stretch), length: @node(stretch).length })
-  @set_shape(stretch, :stretch(piece))
+  piece = @slots.store(Node { shape: :piece(stretch), length: @node(stretch).length })
+  @slots.set_shape(stretch, :stretch(piece))
   piece
 }
 
@@ -79,14 +91,14 @@ pub fn Forest.add_piece(edit self, stretch: Id) -> Id {
 pub fn Forest.drop_leaf(edit self, leaf: Id) {
   require @is_root(leaf) and @node(leaf).shape is :gap(_) | :stretch(none) | :piece(_)
 
-  if @node(leaf).shape is :piece(stretch) { @set_shape(stretch, :stretch(none)) }
-  @vacate(leaf)
+  if @node(leaf).shape is :piece(stretch) { @slots.set_shape(stretch, :stretch(none)) }
+  @slots.vacate(leaf)
 }
 
 pub fn Forest.turn(edit self, id: Id, direction: Direction) {
   require @is_root(id)
 
-  @set_parent(id, none, direction)
+  @slots.set_parent(id, none, direction)
 }
 
 // Returns a new pair of two trees.
@@ -95,7 +107,7 @@ pub fn Forest.link(edit self, left: Id, right: Id) -> Id {
   require @node(left).in_source == @node(right).in_source
 
   (first, second) = (@node(left), @node(right))
-  pair = @store(Node {
+  pair = @slots.store(Node {
     shape: :pair(left, right),
     length: first.length + second.length,
     in_source: first.in_source,
@@ -104,8 +116,8 @@ pub fn Forest.link(edit self, left: Id, right: Id) -> Id {
     height: max(first.height, second.height) + 1,
   })
 
-  @set_parent(left, pair, :forward)
-  @set_parent(right, pair, :forward)
+  @slots.set_parent(left, pair, :forward)
+  @slots.set_parent(right, pair, :forward)
   pair
 }
 
@@ -115,9 +127,9 @@ pub fn Forest.unlink(edit self, pair: Id) -> (Id, Id) {
 
   node = @node(pair)
   :pair(left, right) = node.shape else panic("only a pair can be unlinked")
-  @set_parent(left, none, node.direction)
-  @set_parent(right, none, node.direction)
-  @vacate(pair)
+  @slots.set_parent(left, none, node.direction)
+  @slots.set_parent(right, none, node.direction)
+  @slots.vacate(pair)
   if node.direction is :forward { (left, right) } else { (right, left) }
 }
 
@@ -129,7 +141,7 @@ pub fn Forest.wrap(edit self, cover: Cover, body: Id) -> Id {
   require @is_root(body)
 
   contents = @node(body)
-  sequence = @store(Node {
+  sequence = @slots.store(Node {
     shape: :sequence(cover.label, body),
     length: contents.length,
     in_source: contents.in_source,
@@ -138,7 +150,7 @@ pub fn Forest.wrap(edit self, cover: Cover, body: Id) -> Id {
     direction: cover.direction,
   })
 
-  @set_parent(body, sequence, :forward)
+  @slots.set_parent(body, sequence, :forward)
   sequence
 }
 
@@ -148,32 +160,92 @@ pub fn Forest.unwrap(edit self, sequence: Id) -> (Cover, Id) {
 
   node = @node(sequence)
   :sequence(label, body) = node.shape else panic("only a sequence is wrapped")
-  @set_parent(body, none, :forward)
-  @vacate(sequence)
+  @slots.set_parent(body, none, :forward)
+  @slots.vacate(sequence)
   (Cover { label, direction: node.direction }, body)
 }
 
 // Gives a node another parent, and flips it if `turn` is `:reversed`.
-fn Forest.set_parent(edit self, id: Id, parent: Id?, turn: Direction) {
-  node = @node(id)
+fn Slots.set_parent(edit self, id: Id, parent: Id?, turn: Direction) {
+  node = @nodes.get(id)
   @nodes.set(id, Node { ..node, parent, direction: node.direction.inside(turn) })
 }
 
-fn Forest.set_shape(edit self, id: Id, shape: Shape) { @nodes.set(id, Node { ..@node(id), shape }) }
+fn Slots.set_shape(edit self, id: Id, shape: Shape) {
+  @nodes.set(id, Node { ..@nodes.get(id), shape })
+}
 
-fn Forest.store(edit self, node: Node) -> Id {
+fn Slots.store(edit self, node: Node) -> Id {
   id = @first_vacant else {
     @nodes.push(node)
     return Id(@nodes.size - 1)
   }
 
-  :vacant(next) = @node(id).shape else panic("the chain has only vacant slots")
+  :vacant(next) = @nodes.get(id).shape else panic("the chain has only vacant slots")
   @first_vacant = next
   @nodes.set(id, node)
   id
 }
 
-fn Forest.vacate(edit self, id: Id) {
+fn Slots.vacate(edit self, id: Id) {
   @nodes.set(id, Node { shape: :vacant(@first_vacant), length: 0 })
   @first_vacant = id
+}
+
+// The rest of this file says what the forest's claim means, and is never compiled.
+
+pub spec fn Forest.nodes(self) -> [Node] { @slots.nodes.items }
+
+// A node agrees with its parent, its children and its twin.
+pub spec fn is_sound(nodes: [Node], id: Int) -> Bool {
+  node = nodes.get(id) else return false
+  if node.parent is some(parent) and not (parent < nodes.size and has_child(nodes[parent], id)) {
+    return false
+  }
+
+  if node.shape is :vacant(_) { return node.parent is none }
+  node.length >= 1 and match node.shape {
+    :stretch(twin) => node.in_source
+      and node.estimated == 0
+      and if twin is some(piece) {
+        piece < nodes.size and nodes[piece].shape is :piece(back) and back == id
+      } else {
+        true
+      }
+    :piece(stretch) => not node.in_source
+      and node.estimated == 0
+      and stretch < nodes.size
+      and nodes[stretch].length == node.length
+      and nodes[stretch].shape is :stretch(some(back))
+      and back == id
+    :gap(kind) => not node.in_source
+      and node.estimated == if kind is :estimated { node.length } else { 0 }
+    :pair(left, right) => left != right
+      and is_child(nodes, left, id)
+      and is_child(nodes, right, id)
+      and node.length == nodes[left].length + nodes[right].length
+      and node.estimated == nodes[left].estimated + nodes[right].estimated
+      and node.depth == max(nodes[left].depth, nodes[right].depth)
+    :sequence(_, body) => is_child(nodes, body, id)
+      and node.length == nodes[body].length
+      and node.estimated == nodes[body].estimated
+      and node.depth == nodes[body].depth + 1
+    :vacant(_) => true
+  }
+}
+
+spec fn has_child(node: Node, id: Int) -> Bool {
+  match node.shape {
+    :pair(left, right) => id == left or id == right
+    :sequence(_, body) => id == body
+    else => false
+  }
+}
+
+spec fn is_child(nodes: [Node], child: Id, id: Int) -> Bool {
+  child < nodes.size
+    and nodes[child].parent is some(parent)
+    and parent == id
+    and parent < nodes.size
+    and nodes[child].in_source == nodes[parent].in_source
 }
