@@ -1,4 +1,6 @@
 // Carries a position from one sequence of a forest to another.
+part meaning, lemmas, laws
+
 import ./forest { Forest, Id, Node }
 import ./terms { Direction, GapKind }
 
@@ -15,6 +17,26 @@ pub data Run { landing: Landing, length: Int }
 
 // Finds the same item, or the same position of a gap, in a sequence that meets the goal.
 pub fn carry(forest: Forest, spot: Spot, goal: Goal) -> Run {
+  // What's found is in a sequence that was asked for, shows the same thing and faces the same way.
+  claim if exists(forest, spot.site()) and result.landing is :found(found) {
+    exists(forest, found.site())
+      and is_wanted(forest, found.id, goal)
+      and is_same(forest, spot, found)
+  }
+
+  // If nothing is found, then no such sequence shows it.
+  claim if exists(forest, spot.site()) and result.landing is not :found(_) {
+    every other: Site {
+      if exists(forest, other) and is_wanted(forest, other.id, goal) {
+        content(forest, other) != content(forest, spot.site())
+      }
+    }
+  } by {
+    prove every other: Site { is_over(forest, other, leaf_of(forest, other)) } by {
+      is_over_its_leaf(forest, other)
+    }
+  }
+
   if climb(forest, spot, goal) is some(above) {
     return Run { landing: :found(above), length: length_ahead(forest, spot) }
   }
@@ -36,19 +58,56 @@ fn carry_leaf(forest: Forest, leaf: Spot, goal: Goal) -> Landing {
 
 // Returns the same position in the lowest sequence that holds it and meets the goal.
 pub fn climb(forest: Forest, start: Spot, goal: Goal) -> Spot? {
+  claim if exists(forest, start.site()) and result is some(found) {
+    is_wanted(forest, found.id, goal) and has_same_leaf(forest, start, found)
+  }
+
+  claim if exists(forest, start.site()) and result is none {
+    every high: Site {
+      if is_over(forest, high, start.site()) { not is_wanted(forest, high.id, goal) }
+    }
+  }
+
   var spot = start
-  while not meets(forest.node(spot.id), spot.id, goal) { spot = try step_up(forest, spot) }
+  while not meets(forest.node(spot.id), spot.id, goal) {
+    invariant if exists(forest, start.site()) { has_same_leaf(forest, start, spot) }
+    invariant if exists(forest, start.site()) {
+      every high: Site {
+        if is_over(forest, high, start.site()) and is_wanted(forest, high.id, goal) {
+          is_over(forest, high, spot.site())
+        }
+      }
+    }
+
+    proof only_way_up(forest, spot.site())
+    spot = try step_up(forest, spot)
+  }
+
   spot
 }
 
 // Returns the same position in the leaf that holds it.
 pub fn descend(forest: Forest, start: Spot) -> Spot {
+  claim if exists(forest, start.site()) {
+    result.site() == leaf_of(forest, start.site()) and has_same_leaf(forest, start, result)
+  }
+
   var spot = start
-  while step_down(forest, spot) is some(below) { spot = below }
+  while step_down(forest, spot) is some(lower) {
+    invariant if exists(forest, start.site()) { has_same_leaf(forest, start, spot) }
+
+    spot = lower
+  }
+
   spot
 }
 
 pub fn step_up(forest: Forest, spot: Spot) -> Spot? {
+  claim if exists(forest, spot.site()) {
+    (result is none) == (forest.nodes()[spot.id].parent is none)
+      and if result is some(above) { is_step(forest, above, spot) }
+  }
+
   node = forest.node(spot.id)
   parent = try node.parent
   start = match forest.node(parent).shape {
@@ -64,6 +123,14 @@ pub fn step_up(forest: Forest, spot: Spot) -> Spot? {
 }
 
 pub fn step_down(forest: Forest, spot: Spot) -> Spot? {
+  claim if exists(forest, spot.site()) {
+    if result is some(lower) {
+      is_step(forest, spot, lower)
+    } else {
+      below(forest, spot.site()) is none
+    }
+  }
+
   (child, at) = match forest.node(spot.id).shape {
     :sequence(_, body) => (body, spot.at)
     :pair(left, right) => {
@@ -104,8 +171,8 @@ fn meets(node: Node, id: Id, goal: Goal) -> Bool {
 // Returns the same position in the piece, gap or smaller scaffold that a sequence has there.
 pub fn part_at(forest: Forest, in_sequence: Spot) -> Spot {
   var spot = in_sequence
-  while step_down(forest, spot) is some(below) {
-    spot = below
+  while step_down(forest, spot) is some(lower) {
+    spot = lower
     if forest.node(spot.id).shape is :sequence(_, _) { break }
   }
 
@@ -122,13 +189,13 @@ pub fn has_estimate(forest: Forest, id: Id, first: Int, last: Int) -> Bool {
 // Counts the positions of the spot's node that are behind the spot and in estimated gaps.
 fn estimated_behind(forest: Forest, start: Spot) -> Int {
   var spot = start, count = 0
-  while step_down(forest, spot) is some(below) {
+  while step_down(forest, spot) is some(lower) {
     if forest.node(spot.id).shape is :pair(left, right) {
       behind = if spot.direction is :forward { left } else { right }
-      if below.id != behind { count += forest.node(behind).estimated }
+      if lower.id != behind { count += forest.node(behind).estimated }
     }
 
-    spot = below
+    spot = lower
   }
 
   leaf = forest.node(spot.id)
