@@ -14,6 +14,16 @@ Distance is Shown {
 
 // The number of positions in a span. It's uncertain if any of them is in an estimated gap.
 pub fn Assembly.length(self, span: Span) -> Distance fails Problem {
+  claim if succeeds {
+    @is_marked(
+      result,
+      span.end - span.start,
+      @layout.id_of(@check_span(span)),
+      span.start,
+      span.end - 1,
+    )
+  }
+
   id = @layout.id_of(@check_span(span))
   length = span.end - span.start
   if length == 0 { return :exact(0) }
@@ -24,14 +34,40 @@ pub fn Assembly.length(self, span: Span) -> Distance fails Problem {
 // that neighbors are 1 apart. It's uncertain if either, or a position between them, is in an
 // estimated gap. Returns none if no scaffold holds them both.
 pub fn Assembly.distance(self, one: Position, other: Position) -> Distance? fails Problem {
-  spots = (@spot_of(one), @spot_of(other))
-  :found(a) = walk.carry(@layout.forest, spots.0, :top).landing else return none
-  :found(b) = walk.carry(@layout.forest, spots.1, :top).landing else return none
+  claim if succeeds and result is some(distance) {
+    @in_top(one) is some(a)
+      and @in_top(other) is some(b)
+      and a.id == b.id
+      and @is_marked(distance, (a.at - b.at).abs(), a.id, min(a.at, b.at), max(a.at, b.at))
+  }
+
+  (some(a), some(b)) = (@in_top(one), @in_top(other)) else return none
   if a.id != b.id { return none }
   (first, last) = (min(a.at, b.at), max(a.at, b.at))
   marked(last - first, walk.has_estimate(@layout.forest, a.id, first, last))
 }
 
+fn Assembly.in_top(self, position: Position) -> Spot? {
+  :found(spot) = walk.carry(@layout.forest, @spot_of(position), :top).landing else return none
+  spot
+}
+
 fn marked(length: Int, has_estimate: Bool) -> Distance {
   if has_estimate { :uncertain(length) } else { :exact(length) }
+}
+
+// The distance has this length, and is uncertain exactly if the positions include an estimated one.
+spec fn Assembly.is_marked(
+  self,
+  distance: Distance,
+  length: Int,
+  id: Id,
+  first: Int,
+  last: Int,
+) -> Bool {
+  crosses = walk.crosses_estimate(@layout.forest, id, first, last)
+  match distance {
+    :exact(n) => n == length and not crosses
+    :uncertain(n) => n == length and crosses
+  }
 }

@@ -203,7 +203,7 @@ pub spec fn is_sound(nodes: [Node], id: Int) -> Bool {
     return false
   }
 
-  if node.shape is :vacant(_) { return node.parent is none }
+  if node.shape is :vacant(_) { return node.parent is none and node.length == 0 }
   node.length >= 1 and match node.shape {
     :stretch(twin) => node.in_source
       and node.estimated == 0

@@ -100,3 +100,78 @@ proof fn shown_once(forest: Forest, site: Site) {
     }
   }
 }
+
+// How many positions of its node come before this one and are in estimated gaps, by the totals.
+spec fn estimated_before(forest: Forest, site: Site) -> Int {
+  decreases rank(forest, site.id)
+
+  node = forest.nodes().get(site.id) else return 0
+  lower = below(forest, site) else return if node.shape is :gap(:estimated) { site.at } else { 0 }
+  child = forest.nodes()[lower.id]
+  inside = if child.direction is :forward {
+    estimated_before(forest, lower)
+  } else {
+    child.estimated - estimated_before(forest, lower) - estimated_here(forest, lower)
+  }
+
+  if node.shape is :pair(left, right) and lower.id == right {
+    forest.nodes()[left].estimated + inside
+  } else {
+    inside
+  }
+}
+
+spec fn estimated_here(forest: Forest, site: Site) -> Int {
+  if gap_at(forest, site) == :estimated { 1 } else { 0 }
+}
+
+// What `estimated_behind` works out.
+spec fn count_behind(forest: Forest, spot: Spot) -> Int {
+  node = forest.nodes().get(spot.id) else return 0
+  before = estimated_before(forest, spot.site())
+  if spot.direction is :forward {
+    before
+  } else {
+    node.estimated - before - estimated_here(forest, spot.site())
+  }
+}
+
+// The count starts at 0, goes up by one past each estimated position, and ends at the node's total.
+proof fn count_steps(forest: Forest, id: Id, at: Int) {
+  spec site = Site { id, at }
+
+  require exists(forest, Site { id, at })
+  decreases rank(forest, id)
+
+  claim if at == 0 { estimated_before(forest, site) == 0 }
+  claim estimated_before(forest, site) + estimated_here(forest, site)
+    == if at + 1 == forest.nodes()[id].length {
+      forest.nodes()[id].estimated
+    } else {
+      estimated_before(forest, Site { id, at: at + 1 })
+    }
+
+  if below(forest, site) is some(lower) {
+    count_steps(forest, lower.id, lower.at)
+    if lower.at > 0 { count_steps(forest, lower.id, lower.at - 1) }
+  }
+
+  if below(forest, Site { id, at: at + 1 }) is some(next) { count_steps(forest, next.id, next.at) }
+}
+
+proof fn count_finds_estimates(forest: Forest, id: Id, first: Int, last: Int) {
+  require exists(forest, Site { id, at: first }),
+    exists(forest, Site { id, at: last }),
+    first <= last
+  decreases last - first
+
+  spec count = estimated_before(forest, Site { id, at: last })
+    + estimated_here(forest, Site { id, at: last })
+    - estimated_before(forest, Site { id, at: first })
+  claim count >= 0 and (count > 0) == crosses_estimate(forest, id, first, last)
+
+  if first < last {
+    count_finds_estimates(forest, id, first, last - 1)
+    count_steps(forest, id, last - 1)
+  }
+}

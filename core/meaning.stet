@@ -7,9 +7,7 @@ pub spec data Site { id: Id, at: Int }
 pub spec fn Spot.site(self) -> Site { Site { id: @id, at: @at } }
 
 pub spec fn exists(forest: Forest, site: Site) -> Bool {
-  site.id < forest.nodes().size
-    and forest.nodes()[site.id].shape is not :vacant(_)
-    and 0 <= site.at < forest.nodes()[site.id].length
+  site.id < forest.nodes().size and 0 <= site.at < forest.nodes()[site.id].length
 }
 
 // The position one step down that this one shows. A pair shows its left half and then its right,
@@ -124,4 +122,9 @@ pub spec fn has_same_leaf(forest: Forest, a: Spot, b: Spot) -> Bool {
   exists(forest, b.site())
     and leaf_of(forest, a.site()) == leaf_of(forest, b.site())
     and faces_forward(forest, a) == faces_forward(forest, b)
+}
+
+// Whether any position of a node from `first` to `last`, inclusive, is in an estimated gap.
+pub spec fn crosses_estimate(forest: Forest, id: Id, first: Int, last: Int) -> Bool {
+  any at in first..=last { gap_at(forest, Site { id, at }) == :estimated }
 }

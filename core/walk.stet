@@ -181,6 +181,13 @@ pub fn part_at(forest: Forest, in_sequence: Spot) -> Spot {
 
 // Whether any position of a node from `first` to `last`, inclusive, is in an estimated gap.
 pub fn has_estimate(forest: Forest, id: Id, first: Int, last: Int) -> Bool {
+  spec is_range = first <= last
+    and exists(forest, Site { id, at: first })
+    and exists(forest, Site { id, at: last })
+  claim if is_range { result == crosses_estimate(forest, id, first, last) } by {
+    count_finds_estimates(forest, id, first, last)
+  }
+
   before = estimated_behind(forest, Spot { id, at: first })
   after = estimated_behind(forest, Spot { id, at: last, direction: :reversed })
   before + after < forest.node(id).estimated
@@ -188,8 +195,15 @@ pub fn has_estimate(forest: Forest, id: Id, first: Int, last: Int) -> Bool {
 
 // Counts the positions of the spot's node that are behind the spot and in estimated gaps.
 fn estimated_behind(forest: Forest, start: Spot) -> Int {
+  claim if exists(forest, start.site()) { result == count_behind(forest, start) }
+
   var spot = start, count = 0
   while step_down(forest, spot) is some(lower) {
+    invariant if exists(forest, start.site()) {
+      exists(forest, spot.site())
+        and count + count_behind(forest, spot) == count_behind(forest, start)
+    }
+
     if forest.node(spot.id).shape is :pair(left, right) {
       behind = if spot.direction is :forward { left } else { right }
       if lower.id != behind { count += forest.node(behind).estimated }
