@@ -175,3 +175,19 @@ proof fn count_finds_estimates(forest: Forest, id: Id, first: Int, last: Int) {
     count_steps(forest, id, last - 1)
   }
 }
+
+proof fn step_runs_under(forest: Forest, high: Spot, low: Spot) {
+  require is_step(forest, high, low)
+  claim runs_under(forest, low, high)
+  claim every steps: Int {
+    if steps >= 0 and exists(forest, low.ahead(steps)) {
+      below(forest, high.ahead(steps)) == low.ahead(steps)
+    }
+  }
+
+  prove every steps: Int {
+    if steps >= 0 and exists(forest, low.ahead(steps)) {
+      below(forest, high.ahead(steps)) == low.ahead(steps)
+    }
+  }
+}

@@ -128,3 +128,18 @@ pub spec fn has_same_leaf(forest: Forest, a: Spot, b: Spot) -> Bool {
 pub spec fn crosses_estimate(forest: Forest, id: Id, first: Int, last: Int) -> Bool {
   any at in first..=last { gap_at(forest, Site { id, at }) == :estimated }
 }
+
+// The position that's some steps on from a spot, the way that it faces.
+pub spec fn Spot.ahead(self, steps: Int) -> Site {
+  Site { id: @id, at: if @direction is :forward { @at + steps } else { @at - steps } }
+}
+
+// From `low` to the end of its node, each position shows the leaf that `high` shows as far ahead.
+pub spec fn runs_under(forest: Forest, low: Spot, high: Spot) -> Bool {
+  every steps: Int {
+    if steps >= 0 and exists(forest, low.ahead(steps)) {
+      exists(forest, high.ahead(steps))
+        and leaf_of(forest, low.ahead(steps)) == leaf_of(forest, high.ahead(steps))
+    }
+  }
+}

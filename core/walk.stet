@@ -24,6 +24,14 @@ pub fn carry(forest: Forest, spot: Spot, goal: Goal) -> Run {
       and is_same(forest, spot, found)
   }
 
+  // Each later position of the run is as far along from what was found.
+  claim if exists(forest, spot.site()) and result.landing is :found(found) {
+    result.length >= 1 and every steps in 0..result.length {
+      exists(forest, found.ahead(steps))
+        and content(forest, found.ahead(steps)) == content(forest, spot.ahead(steps))
+    }
+  }
+
   // If nothing is found, then no such sequence shows it.
   claim if exists(forest, spot.site()) and result.landing is not :found(_) {
     every other: Site {
@@ -59,7 +67,9 @@ fn carry_leaf(forest: Forest, leaf: Spot, goal: Goal) -> Landing {
 // Returns the same position in the lowest sequence that holds it and meets the goal.
 pub fn climb(forest: Forest, start: Spot, goal: Goal) -> Spot? {
   claim if exists(forest, start.site()) and result is some(found) {
-    is_wanted(forest, found.id, goal) and has_same_leaf(forest, start, found)
+    is_wanted(forest, found.id, goal)
+      and has_same_leaf(forest, start, found)
+      and runs_under(forest, start, found)
   }
 
   claim if exists(forest, start.site()) and result is none {
@@ -70,7 +80,10 @@ pub fn climb(forest: Forest, start: Spot, goal: Goal) -> Spot? {
 
   var spot = start
   while not meets(forest.node(spot.id), spot.id, goal) {
-    invariant if exists(forest, start.site()) { has_same_leaf(forest, start, spot) }
+    invariant if exists(forest, start.site()) {
+      has_same_leaf(forest, start, spot) and runs_under(forest, start, spot)
+    }
+
     invariant if exists(forest, start.site()) {
       every high: Site {
         if is_over(forest, high, start.site()) and is_wanted(forest, high.id, goal) {
@@ -80,7 +93,9 @@ pub fn climb(forest: Forest, start: Spot, goal: Goal) -> Spot? {
     }
 
     proof only_way_up(forest, spot.site())
-    spot = try step_up(forest, spot)
+    above = try step_up(forest, spot)
+    proof if exists(forest, spot.site()) { step_runs_under(forest, above, spot) }
+    spot = above
   }
 
   spot
@@ -89,13 +104,18 @@ pub fn climb(forest: Forest, start: Spot, goal: Goal) -> Spot? {
 // Returns the same position in the leaf that holds it.
 pub fn descend(forest: Forest, start: Spot) -> Spot {
   claim if exists(forest, start.site()) {
-    result.site() == leaf_of(forest, start.site()) and has_same_leaf(forest, start, result)
+    result.site() == leaf_of(forest, start.site())
+      and has_same_leaf(forest, start, result)
+      and runs_under(forest, result, start)
   }
 
   var spot = start
   while step_down(forest, spot) is some(lower) {
-    invariant if exists(forest, start.site()) { has_same_leaf(forest, start, spot) }
+    invariant if exists(forest, start.site()) {
+      has_same_leaf(forest, start, spot) and runs_under(forest, spot, start)
+    }
 
+    proof if exists(forest, spot.site()) { step_runs_under(forest, spot, lower) }
     spot = lower
   }
 
