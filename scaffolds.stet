@@ -46,6 +46,10 @@ pub type Part =
 
 // One revision: the sources, and how they're placed in scaffolds. The two share one set of names.
 pub type Assembly { names: Names, layout: Layout }
+  // An edit that's refused changes nothing.
+  claim every pub method {
+    if fails { identical(self, old self) }
+  }
 
 pub fn Assembly.new() -> Assembly { Assembly { names: Names.new(), layout: Layout.new() } }
 
