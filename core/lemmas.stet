@@ -71,6 +71,7 @@ proof fn same_content_is_in_line(forest: Forest, a: Site, b: Site) {
   claim a == b or is_smaller(forest, a.id, b.id) or is_smaller(forest, b.id, a.id)
   claim a == b or forest.nodes()[a.id].parent is not none or forest.nodes()[b.id].parent is not none
 
+  // A stretch and its piece are on opposite sides, so these two leaves are the same one.
   is_over_its_leaf(forest, a)
   is_over_its_leaf(forest, b)
   over_shows_the_same(forest, a, leaf_of(forest, a))

@@ -80,10 +80,12 @@ pub fn climb(forest: Forest, start: Spot, goal: Goal) -> Spot? {
 
   var spot = start
   while not meets(forest.node(spot.id), spot.id, goal) {
+    // Climbing changes the coordinates, and never what they show.
     invariant if exists(forest, start.site()) {
       has_same_leaf(forest, start, spot) and runs_under(forest, start, spot)
     }
 
+    // No sequence that's wanted has been passed.
     invariant if exists(forest, start.site()) {
       every high: Site {
         if is_over(forest, high, start.site()) and is_wanted(forest, high.id, goal) {
