@@ -3,10 +3,6 @@
 // Which way something faces, compared with the sequence that it's seen from.
 pub type Direction = forward | reversed
 
-pub fn Direction.flipped(self) -> Direction {
-  if self is :forward { :reversed } else { :forward }
-}
-
 // The direction that results from facing this way inside something that faces `outer`.
 pub fn Direction.inside(self, outer: Direction) -> Direction {
   if self == outer { :forward } else { :reversed }
