@@ -23,6 +23,19 @@ pub type Counterpart =
   // The other revision doesn't have the source that its items are from.
   | missing_source
 
+Counterpart is Shown {
+  fn text(self) -> Text {
+    match self {
+      :found(span, direction) => "{span}, {direction}"
+      :gap(:known) => "in a known gap"
+      :gap(:estimated) => "in an estimated gap"
+      :unplaced => "not placed"
+      :elsewhere => "placed elsewhere"
+      :missing_source => "from a source that the other revision doesn't have"
+    }
+  }
+}
+
 // Part of a range that was carried, and what it became.
 pub data Segment { span: Span, counterpart: Counterpart }
 

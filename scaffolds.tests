@@ -22,3 +22,5 @@ test "a problem says what's wrong in words" {
   expect "{Problem.inside_scaffold(Position("s", 4))}"
     == "the edit would cut s, which has to be split at 4 first"
 }
+
+expect "{Counterpart.found(Span("a", 5, 9), :reversed)}" == "a:5..9, reversed"

@@ -13,7 +13,7 @@ test "the demo mends its draft and carries both genes over" {
     gene chr:14..24 is broken
       chr:14..18 is now chr:22..26, forward
       chr:21..24 is now chr:5..8, reversed
-      chr:18..21 has no counterpart: gap(estimated)
+      chr:18..21 has no counterpart: in an estimated gap
 
     """
 }
