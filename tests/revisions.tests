@@ -1,4 +1,4 @@
-import scaffolds { Assembly, Position, Span }
+import scaffolds { Assembly, Feature, Position, Span }
 import ./sample { found, piece, sample, segment }
 
 test "a range is carried to a later revision, and back" {
@@ -37,4 +37,24 @@ test "assemblies that were built separately are matched by their sources' names"
   expect lift.position(Position("chr", 35)) == found("c", 10, 11)
   expect lift.position(Position("chr", 0)) == :missing_source
   expect lift.position(Position("chr", 144)) fails :source_differs("a")
+}
+
+test "a source that grew or shrank isn't carried, even where both revisions have the position" {
+  var other = Assembly.new()
+  other.add_source("a", each(99, 101))
+  other.add_scaffold("t", [piece("a", 0, 60)])
+  assembly = sample()
+  expect assembly.across(Span("s", 0, 10), other) fails :source_differs("a")
+  expect other.across(Span("t", 0, 10), assembly) fails :source_differs("a")
+  expect assembly.lift_to(other, :sources).position(Position("a", 0)) fails :source_differs("a")
+  expect assembly.lift_to(other).feature(Feature { span: Span("a", 0, 10) }) fails :source_differs(
+    "a"
+  )
+}
+
+test "a scaffold doesn't stand in for a source of the same name and length" {
+  var other = Assembly.new()
+  other.add_source("b", 100)
+  other.add_scaffold("a", [piece("b", 0, 100)])
+  expect sample().across(Span("s", 0, 10), other) == [segment("s", 0, 10, :missing_source)]
 }
