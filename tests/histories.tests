@@ -1,8 +1,9 @@
 // Makes random edits to an assembly and to a model, side by side. The world is small, so that edits
 // often run into each other.
 import random { Rng }
-import scaffolds { Assembly, Direction, GapKind, Joint, Part, Position, Span }
+import scaffolds { Assembly, Direction, GapKind, Joint, Part, Position, Problem, Span }
 import ./model { Cell, Model, cells_of, facing }
+import ./reasons { check_reason }
 
 pub type Edit =
   | add_source(Text, Int)
@@ -19,14 +20,17 @@ pub data Twins { assembly: Assembly, model: Model }
 const source_names: List<Text> = ["a", "b", "c", "d"]
 const scaffold_names: List<Text> = ["p", "q", "r", "s", "t", "u"]
 
-// Returns the revision after each of some edits. It checks that both accept the same ones.
+// Returns the revision after each of some edits. It checks that both accept the same ones, and
+// that the reason for each refusal is true.
 pub fn history(seed: u32, edits: Size) -> List<Twins> {
   var rng = random.new(seed), now = Twins { assembly: Assembly.new(), model: Model {} }
   var revisions = List<Twins>()
   for _ in 0..edits {
     next = random_edit(edit rng, now.model)
     expected = edited(now.model, next)
-    expect (next, is_accepted(edit now.assembly, next)) == (next, expected is not none)
+    problem = refusal(edit now.assembly, next)
+    expect (next, problem is none) == (next, expected is not none)
+    check_reason(now.model, next, problem)
     if expected is some(model) { now.model = model }
     revisions.push(Twins { assembly: now.assembly.revision(), model: now.model })
   }
@@ -34,7 +38,8 @@ pub fn history(seed: u32, edits: Size) -> List<Twins> {
   revisions
 }
 
-fn is_accepted(edit assembly: Assembly, next: Edit) -> Bool {
+// Makes an edit, and returns its problem if it's refused.
+pub fn refusal(edit assembly: Assembly, next: Edit) -> Problem? {
   {
     match next {
       :add_source(name, length) => assembly.add_source(name, length)
@@ -46,11 +51,11 @@ fn is_accepted(edit assembly: Assembly, next: Edit) -> Bool {
       :join(first, joint, second) => assembly.join(first, joint, second)
       :dissolve(name) => assembly.dissolve(name)
     }
-  } catch _ {
-    return false
+  } catch problem {
+    return problem
   }
 
-  true
+  none
 }
 
 // Returns the model after an edit, or none if the edit should be refused.
@@ -115,7 +120,7 @@ fn edited(before: Model, next: Edit) -> Model? {
   if model.is_sound() { model } else { none }
 }
 
-fn random_edit(edit rng: Rng, model: Model) -> Edit {
+pub fn random_edit(edit rng: Rng, model: Model) -> Edit {
   if model.sources.is_empty() or rng.chance(0.1) {
     return :add_source(pick(edit rng, source_names), 1 + rng.below(16))
   }
