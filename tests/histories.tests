@@ -59,7 +59,7 @@ pub fn refusal(edit assembly: Assembly, next: Edit) -> Problem? {
 }
 
 // Returns the model after an edit, or none if the edit should be refused.
-fn edited(before: Model, next: Edit) -> Model? {
+pub fn edited(before: Model, next: Edit) -> Model? {
   var model = before
   match next {
     :add_source(name, length) => {

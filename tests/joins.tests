@@ -66,3 +66,13 @@ test "splits and joins that would spoil a scaffold are refused" {
   expect assembly.dissolve("a") fails :not_a_scaffold("a")
   assembly.join("s", :touching, "u")
 }
+
+test "a join within one top scaffold needs room only for its gap" {
+  var assembly = sample()
+  assembly.add_scaffold("t", [:gap(Int.max_value() - 146, :known)])
+  assembly.insert(Position("chr", 0), [:scaffold("t", :forward)])
+  expect assembly.join("s", :gap(2, :known), "t") fails :too_long
+  assembly.join("s", :gap(1, :known), "t")
+  expect assembly.whole("chr").end == Int.max_value()
+  expect assembly.whole("s").end == Int.max_value() - 35
+}
