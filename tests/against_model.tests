@@ -1,16 +1,9 @@
 // Every revision of a history is checked only after the whole history is made. So these also test
 // that later edits leave it alone, and that a refused edit changes nothing.
 import random
-import scaffolds {
-  Counterpart, Direction, Distance, Feature, Fragment, Position, Segment, Span, Target,
-}
+import scaffolds { Counterpart, Direction, Distance, Feature, Fragment, Position, Segment, Span }
 import ./histories { Twins, history, pick, random_span }
-import ./model { Atlas, Cell, Model, cells_of, facing }
-
-fn targets_in(model: Model) -> List<Target> {
-  var targets: List<Target> = [:sources, :top, :level(0), :level(1), :level(2), :level(3)]
-  targets + model.names().map(name => Target.sequence(name))
-}
+import ./model { Atlas, Cell, cells_of, facing, targets_in }
 
 // Returns the counterpart of each position. It checks that the segments cover the span exactly,
 // and that no two of them could have been one.

@@ -43,6 +43,11 @@ pub fn cells_of(parts: [Part]) -> List<Cell> {
 
 pub fn Model.names(self) -> List<Text> { @sources.keys() + @scaffolds.keys() }
 
+pub fn targets_in(model: Model) -> List<Target> {
+  var targets: List<Target> = [:sources, :top, :level(0), :level(1), :level(2), :level(3)]
+  targets + model.names().map(name => Target.sequence(name))
+}
+
 pub fn Model.cells(self, name: Str) -> List<Cell> {
   @scaffolds.get(name) else List.filled_by(@sources[name], at => Cell.item(name, at, :forward))
 }
