@@ -7,37 +7,121 @@ pub type Label = u32
 
 // Labels count up from 0, and a name keeps its label for good. At least half of the slots are
 // empty, so a search always ends.
-pub type Names {
-  texts: SharedList<Text> = SharedList.new(),
-  slots: SharedList<Label?> = SharedList.filled(16, none),
-}
+pub type Names { texts: SharedList<Text>, slots: Slots }
+  claim are_distinct(@texts.items)
+  claim @slots.indexes(@texts.items, @texts.size)
 
-pub fn Names.new() -> Names { Names {} }
+// `places` says which slot has each label.
+type Slots { labels: SharedList<Label?>, places: ProofOnly<List<Size>> }
+
+pub fn Names.new() -> Names { Names { texts: SharedList.new(), slots: Slots.empty(16) } }
 
 pub fn Names.size(self) -> Size { @texts.size }
 
-pub fn Names.text(self, label: Label) -> Str { @texts.get(label) }
+// The names, in the order of their labels.
+pub spec fn Names.all(self) -> [Text] { @texts.items }
 
-pub fn Names.find(self, name: Str) -> Label? { @slots.get(@slot_for(name)) }
+pub fn Names.text(self, label: Label) -> Str {
+  claim label < @all().size and result == @all()[label]
+
+  @texts.get(label)
+}
+
+pub fn Names.find(self, name: Str) -> Label? {
+  claim if result is some(label) { label < @all().size and @all()[label] == name }
+  claim every label, text in @all() {
+    if text == name { result is some(found) and found == label }
+  }
+
+  @slots.labels.get(@slots.slot_for(@texts, name))
+}
 
 // Returns the name's label, which is a new one if it has none yet.
 pub fn Names.add(edit self, name: Str) -> Label {
+  claim result < @all().size and @all()[result] == name
+  claim @all() == (old self).all() or @all() == (old self).all() + [name]
+
   if @find(name) is some(known) { return known }
   label = Label(@texts.size)
   @texts.push(name)
-  @slots.set(@slot_for(name), label)
-  if @texts.size * 2 > @slots.size { @grow() }
+  @slots.add(@texts, label)
+  if @texts.size * 2 > @slots.labels.size { @slots = Slots.of(@texts, @slots.labels.size * 2) }
   label
 }
 
+fn Slots.empty(size: Size) -> Slots {
+  Slots { labels: SharedList.filled(size, none), places: proof_only([]) }
+}
+
+fn Slots.of(texts: SharedList<Text>, size: Size) -> Slots {
+  proved require are_distinct(texts.items)
+  claim result.indexes(texts.items, texts.size)
+
+  var slots = Slots.empty(size)
+  for label in 0..texts.size {
+    invariant slots.indexes(texts.items, label)
+
+    slots.add(texts, Label(label))
+  }
+
+  slots
+}
+
+fn Slots.add(edit self, texts: SharedList<Text>, label: Label) {
+  proved require are_distinct(texts.items) and @indexes(texts.items, label)
+  claim @indexes(texts.items, label + 1)
+
+  slot = @slot_for(texts, texts.get(label))
+  @labels.set(slot, label)
+  @places = proof_only(@places + [slot])
+}
+
 // Returns the slot that has the name, or else the empty one where it belongs.
-fn Names.slot_for(self, name: Str) -> Size {
-  var slot = Size(xxh.xxh64(name) % u64(@slots.size))
-  while @slots.get(slot) is some(label) and @text(label) != name { slot = (slot + 1) % @slots.size }
+fn Slots.slot_for(self, texts: SharedList<Text>, name: Str) -> Size {
+  claim result < @labels.size and @is_reached(texts.items, name, result)
+  claim if @labels.items[result] is some(label) {
+    label < texts.size and texts.items[label] == name
+  }
+
+  var slot = Size(xxh.xxh64(name) % u64(@labels.size))
+  while @labels.get(slot) is some(label) and texts.get(label) != name {
+    invariant slot < @labels.size and @is_reached(texts.items, name, slot)
+
+    slot = (slot + 1) % @labels.size
+  }
+
   slot
 }
 
-fn Names.grow(edit self) {
-  @slots = SharedList.filled(@slots.size * 2, none)
-  for label in 0..@texts.size { @slots.set(@slot_for(@texts.get(label)), Label(label)) }
+// The rest of this file says what the claims on Names mean, and is never compiled.
+
+spec fn are_distinct(texts: [Text]) -> Bool {
+  every j in 0..texts.size {
+    every i in 0..j { texts[i] != texts[j] }
+  }
+}
+
+// The slots have just the first `count` labels, each where a search for its name would find it.
+spec fn Slots.indexes(self, texts: [Text], count: Int) -> Bool {
+  @places.size == count
+    and count <= texts.size
+    and every held in @labels.items {
+      if held is some(label) { label < count }
+    }
+    and every label, slot in @places {
+      @labels.items.get(slot) is some(some(held))
+        and held == label
+        and @is_reached(texts, texts[label], slot)
+    }
+}
+
+// A search for the name gets as far as this slot, since each one on the way has some other name.
+spec fn Slots.is_reached(self, texts: [Text], name: Str, slot: Int) -> Bool {
+  if @labels.size == 0 { return false }
+  first = xxh.xxh64(name) % @labels.size
+  every passed, held in @labels.items {
+    if (if first <= slot { first <= passed < slot } else { first <= passed or passed < slot }) {
+      held is some(label) and label < texts.size and texts[label] != name
+    }
+  }
 }
