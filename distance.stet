@@ -14,14 +14,10 @@ Distance is Shown {
 
 // The number of positions in a span. It's uncertain if any of them is in an estimated gap.
 pub fn Assembly.length(self, span: Span) -> Distance fails Problem {
+  claim succeeds == @has_span(span)
   claim if succeeds {
-    @is_marked(
-      result,
-      span.end - span.start,
-      @layout.id_of(@check_span(span)),
-      span.start,
-      span.end - 1,
-    )
+    @id_named(span.name) is some(id)
+      and @is_marked(result, span.end - span.start, id, span.start, span.end - 1)
   }
 
   id = @layout.id_of(@check_span(span))
@@ -34,11 +30,25 @@ pub fn Assembly.length(self, span: Span) -> Distance fails Problem {
 // that neighbors are 1 apart. It's uncertain if either, or a position between them, is in an
 // estimated gap. Returns none if no scaffold holds them both.
 pub fn Assembly.distance(self, one: Position, other: Position) -> Distance? fails Problem {
-  claim if succeeds and result is some(distance) {
-    @in_top(one) is some(a)
-      and @in_top(other) is some(b)
-      and a.id == b.id
-      and @is_marked(distance, (a.at - b.at).abs(), a.id, min(a.at, b.at), max(a.at, b.at))
+  claim succeeds == (@has_position(one) and @has_position(other))
+
+  // If a top scaffold has them both, the result is their distance there.
+  claim if succeeds {
+    every a: Site {
+      every b: Site {
+        if @is_on_top(one, a) and @is_on_top(other, b) and a.id == b.id {
+          result is some(distance)
+            and @is_marked(distance, (a.at - b.at).abs(), a.id, min(a.at, b.at), max(a.at, b.at))
+        }
+      }
+    }
+  }
+
+  // Otherwise there's none.
+  claim if succeeds and result is not none {
+    any a: Site {
+      any b: Site { @is_on_top(one, a) and @is_on_top(other, b) and a.id == b.id }
+    }
   }
 
   (some(a), some(b)) = (@in_top(one), @in_top(other)) else return none
@@ -48,7 +58,16 @@ pub fn Assembly.distance(self, one: Position, other: Position) -> Distance? fail
 }
 
 fn Assembly.in_top(self, position: Position) -> Spot? {
+  claim succeeds == @has_position(position)
+  claim if succeeds and result is some(spot) { @is_on_top(position, spot.site()) }
+  claim if succeeds {
+    every top: Site {
+      if @is_on_top(position, top) { result is some(spot) and spot.site() == top }
+    }
+  }
+
   :found(spot) = walk.carry(@layout.forest, @spot_of(position), :top).landing else return none
+  proof walk.on_top_once(@forest(), spot.site())
   spot
 }
 

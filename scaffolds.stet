@@ -6,13 +6,13 @@
 
 pub module
 
-part problem, placing, lift, edits, joins, distance, features
+part problem, placing, lift, edits, joins, distance, features, meaning
 
-import ./core/forest { Id, Node }
+import ./core/forest { Forest, Id, Node }
 import ./core/layout { Layout, Placing }
 import ./core/names { Label, Names }
 import ./core/terms
-import ./core/walk { Goal, Spot }
+import ./core/walk { Goal, Site, Spot }
 
 pub type Direction = terms.Direction
 pub type GapKind = terms.GapKind

@@ -27,7 +27,11 @@ fn Hole.is_at_top(self) -> Bool { @layers.is_empty() }
 
 pub fn Layout.new() -> Layout { Layout { forest: Forest.new(), sequences: SharedList.new() } }
 
+pub spec fn Layout.sequence_with(self, label: Int) -> Id? { try @sequences.items.get(label) }
+
 pub fn Layout.find(self, label: Label) -> Id? {
+  claim result == @sequence_with(label)
+
   if label < @sequences.size { @sequences.get(label) } else { none }
 }
 

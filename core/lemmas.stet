@@ -102,6 +102,24 @@ proof fn shown_once(forest: Forest, site: Site) {
   }
 }
 
+// No other position of any top scaffold shows what this one does.
+pub proof fn on_top_once(forest: Forest, site: Site) {
+  require exists(forest, site), is_wanted(forest, site.id, :top)
+  claim every other: Site {
+    if exists(forest, other)
+        and is_wanted(forest, other.id, :top)
+        and content(forest, other) == content(forest, site) {
+      other == site
+    }
+  } by {
+    if exists(forest, other)
+        and is_wanted(forest, other.id, :top)
+        and content(forest, other) == content(forest, site) {
+      same_content_is_in_line(forest, other, site)
+    }
+  }
+}
+
 // How many positions of its node come before this one and are in estimated gaps, by the totals.
 spec fn estimated_before(forest: Forest, site: Site) -> Int {
   decreases rank(forest, site.id)

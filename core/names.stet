@@ -21,6 +21,8 @@ pub fn Names.size(self) -> Size { @texts.size }
 // The names, in the order of their labels.
 pub spec fn Names.all(self) -> [Text] { @texts.items }
 
+pub spec fn Names.label_of(self, name: Str) -> Int? { @all().find_where(text => text == name) }
+
 pub fn Names.text(self, label: Label) -> Str {
   claim label < @all().size and result == @all()[label]
 
@@ -28,10 +30,7 @@ pub fn Names.text(self, label: Label) -> Str {
 }
 
 pub fn Names.find(self, name: Str) -> Label? {
-  claim if result is some(label) { label < @all().size and @all()[label] == name }
-  claim every label, text in @all() {
-    if text == name { result is some(found) and found == label }
-  }
+  claim if result is some(label) { @label_of(name) == label } else { @label_of(name) is none }
 
   @slots.labels.get(@slots.slot_for(@texts, name))
 }

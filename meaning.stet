@@ -1,0 +1,34 @@
+// Says what a caller's names and positions stand for, for the claims in the other parts. None of
+// this is compiled, and it calls none of the code that those claims judge.
+part of scaffolds
+
+spec fn Assembly.forest(self) -> Forest { @layout.forest }
+
+// The sequence that has a name.
+spec fn Assembly.id_named(self, name: Str) -> Id? {
+  @layout.sequence_with(try @names.label_of(name))
+}
+
+// A position of the sequence that has a name, if there's such a position.
+spec fn Assembly.site(self, name: Str, at: Int) -> Site? {
+  site = Site { id: try @id_named(name), at }
+  if walk.exists(@forest(), site) { site } else { none }
+}
+
+spec fn Assembly.has_position(self, position: Position) -> Bool {
+  @site(position.name, position.at) is not none
+}
+
+spec fn Assembly.has_span(self, span: Span) -> Bool {
+  @id_named(span.name) is some(id)
+    and @forest().nodes().get(id) is some(node)
+    and 0 <= span.start <= span.end <= node.length
+}
+
+// Whether `top` is in a top scaffold, and shows the same item or part of a gap as the position.
+spec fn Assembly.is_on_top(self, position: Position, top: Site) -> Bool {
+  @site(position.name, position.at) is some(site)
+    and walk.exists(@forest(), top)
+    and walk.is_wanted(@forest(), top.id, :top)
+    and walk.content(@forest(), top) == walk.content(@forest(), site)
+}
