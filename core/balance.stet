@@ -5,6 +5,8 @@ import ./forest { Forest, Id }
 // Joins two trees, in time that grows with the difference in their heights.
 // allow(may-not-terminate): each call goes one pair further down a balanced tree
 pub fn concat(edit forest: Forest, left: Id, right: Id) -> Id {
+  claim forest.has_headings_of(old forest)
+
   if is_much_taller(forest, left, right) {
     (outer, inner) = forest.unlink(left)
     joined = concat(edit forest, inner, right)
@@ -26,6 +28,8 @@ pub fn concat_optional(edit forest: Forest, left: Id?, right: Id?) -> Id? {
 // Joins leaves, in time that grows with their number.
 // allow(may-not-terminate): each call has half of the leaves
 pub fn concat_all(edit forest: Forest, leaves: [Id]) -> Id? {
+  claim forest.has_headings_of(old forest)
+
   if leaves.size <= 1 { return leaves.first() }
   left = concat_all(edit forest, leaves[..leaves.size / 2])
   right = concat_all(edit forest, leaves[leaves.size / 2..])
@@ -34,6 +38,8 @@ pub fn concat_all(edit forest: Forest, leaves: [Id]) -> Id? {
 
 // Links two trees whose heights differ by at most two.
 fn rotate_and_link(edit forest: Forest, left: Id, right: Id) -> Id {
+  claim forest.has_headings_of(old forest)
+
   if is_much_taller(forest, left, right) {
     (outer, inner) = forest.unlink(left)
     if height(forest, inner) <= height(forest, outer) {

@@ -64,12 +64,14 @@ fn Forest.is_root(self, id: Id) -> Bool {
 
 pub fn Forest.add_stretch(edit self, length: Int) -> Id {
   require length >= 1
+  claim @has_headings_of(old self)
 
   @slots.store(Node { shape: :stretch(none), length, in_source: true })
 }
 
 pub fn Forest.add_gap(edit self, length: Int, kind: GapKind) -> Id {
   require length >= 1
+  claim @has_headings_of(old self)
 
   @slots.store(Node {
     shape: :gap(kind),
@@ -81,6 +83,7 @@ pub fn Forest.add_gap(edit self, length: Int, kind: GapKind) -> Id {
 // Returns a new piece that places the stretch.
 pub fn Forest.add_piece(edit self, stretch: Id) -> Id {
   require stretch < @capacity() and @node(stretch).shape is :stretch(none)
+  claim @has_headings_of(old self)
 
   piece = @slots.store(Node { shape: :piece(stretch), length: @node(stretch).length })
   @slots.set_shape(stretch, :stretch(piece))
@@ -90,6 +93,7 @@ pub fn Forest.add_piece(edit self, stretch: Id) -> Id {
 // Drops a gap, a stretch that isn't placed, or a piece, whose stretch is then no longer placed.
 pub fn Forest.drop_leaf(edit self, leaf: Id) {
   require @is_root(leaf) and @node(leaf).shape is :gap(_) | :stretch(none) | :piece(_)
+  claim @has_headings_of(old self)
 
   if @node(leaf).shape is :piece(stretch) { @slots.set_shape(stretch, :stretch(none)) }
   @slots.vacate(leaf)
@@ -97,6 +101,7 @@ pub fn Forest.drop_leaf(edit self, leaf: Id) {
 
 pub fn Forest.turn(edit self, id: Id, direction: Direction) {
   require @is_root(id)
+  claim @has_headings_of(old self)
 
   @slots.set_parent(id, none, direction)
 }
@@ -105,6 +110,7 @@ pub fn Forest.turn(edit self, id: Id, direction: Direction) {
 pub fn Forest.link(edit self, left: Id, right: Id) -> Id {
   require left != right, @is_root(left), @is_root(right)
   require @node(left).in_source == @node(right).in_source
+  claim @has_headings_of(old self)
 
   (first, second) = (@node(left), @node(right))
   pair = @slots.store(Node {
@@ -124,6 +130,7 @@ pub fn Forest.link(edit self, left: Id, right: Id) -> Id {
 // Drops a pair, and returns its halves in the order and the directions that it showed them.
 pub fn Forest.unlink(edit self, pair: Id) -> (Id, Id) {
   require @is_root(pair)
+  claim @has_headings_of(old self)
 
   node = @node(pair)
   :pair(left, right) = node.shape else panic("only a pair can be unlinked")
@@ -139,6 +146,8 @@ pub data Cover { label: Label, direction: Direction = :forward }
 // Returns a new sequence that has a tree as its contents.
 pub fn Forest.wrap(edit self, cover: Cover, body: Id) -> Id {
   require @is_root(body)
+  claim (old self).heading(result) is none and @heading(result)?.label == cover.label
+  claim every id: Id { id == result or @heading(id) == (old self).heading(id) }
 
   contents = @node(body)
   sequence = @slots.store(Node {
@@ -157,6 +166,8 @@ pub fn Forest.wrap(edit self, cover: Cover, body: Id) -> Id {
 // Drops a sequence's node, and returns what `wrap` needs to make it again.
 pub fn Forest.unwrap(edit self, sequence: Id) -> (Cover, Id) {
   require @is_root(sequence)
+  claim (old self).heading(sequence)?.label == result.0.label and @heading(sequence) is none
+  claim every id: Id { id == sequence or @heading(id) == (old self).heading(id) }
 
   node = @node(sequence)
   :sequence(label, body) = node.shape else panic("only a sequence is wrapped")
@@ -192,9 +203,22 @@ fn Slots.vacate(edit self, id: Id) {
   @first_vacant = id
 }
 
-// The rest of this file says what the forest's claim means, and is never compiled.
+// The rest of this file says what the forest's claims mean, and is never compiled.
 
 pub spec fn Forest.nodes(self) -> [Node] { @slots.nodes.items }
+
+// What stays the same about a sequence for as long as it has its node.
+pub spec data Heading { label: Label, length: Int, is_source: Bool }
+
+pub spec fn Forest.heading(self, id: Id) -> Heading? {
+  node = try @nodes().get(id)
+  :sequence(label, _) = node.shape else return none
+  Heading { label, length: node.length, is_source: node.in_source }
+}
+
+pub spec fn Forest.has_headings_of(self, other: Forest) -> Bool {
+  every id: Id { @heading(id) == other.heading(id) }
+}
 
 // A node agrees with its parent, its children and its twin.
 pub spec fn is_sound(nodes: [Node], id: Int) -> Bool {

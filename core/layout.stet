@@ -12,6 +12,13 @@ import ./terms { Direction, GapKind }
 // A sequence gets a new node whenever it's rebuilt, so anything that outlasts an edit holds a
 // label.
 pub type Layout { pub readonly forest: Forest, sequences: SharedList<Id?> }
+  // A label leads to the one sequence that has it.
+  claim every label: Label {
+    if @sequence_with(label) is some(id) { @forest.heading(id)?.label == label }
+  }
+  claim every id: Id {
+    if @forest.heading(id) is some(heading) { @sequence_with(heading.label) == id }
+  }
 
 // One part of a scaffold that's about to be placed.
 pub type Placing =
@@ -102,8 +109,10 @@ pub fn Layout.dissolve(edit self, label: Label) {
 }
 
 fn Layout.wrap(edit self, cover: Cover, body: Id) -> Id {
-  sequence = @forest.wrap(cover, body)
+  require @find(cover.label) is none
+
   while @sequences.size <= cover.label { @sequences.push(none) }
+  sequence = @forest.wrap(cover, body)
   @sequences.set(cover.label, sequence)
   sequence
 }
