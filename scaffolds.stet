@@ -46,6 +46,8 @@ pub type Part =
 
 // One revision: the sources, and how they're placed in scaffolds. The two share one set of names.
 pub type Assembly { names: Names, layout: Layout }
+  // Everything is in a source or a scaffold, and no edit has left a part behind.
+  claim @layout.forest.is_tidy()
   // An edit that's refused changes nothing.
   claim every pub method {
     if fails { identical(self, old self) }

@@ -6,6 +6,7 @@ import ./forest { Forest, Id }
 // allow(may-not-terminate): each call goes one pair further down a balanced tree
 pub fn concat(edit forest: Forest, left: Id, right: Id) -> Id {
   claim forest.has_headings_of(old forest)
+  claim forest.trades(old forest, [left, right], [result])
 
   if is_much_taller(forest, left, right) {
     (outer, inner) = forest.unlink(left)
@@ -22,6 +23,9 @@ pub fn concat(edit forest: Forest, left: Id, right: Id) -> Id {
 
 // The same, where none stands for nothing.
 pub fn concat_optional(edit forest: Forest, left: Id?, right: Id?) -> Id? {
+  claim forest.has_headings_of(old forest)
+  claim forest.trades(old forest, [left, right], [result])
+
   concat(edit forest, left else return right, right else return left)
 }
 
@@ -29,6 +33,7 @@ pub fn concat_optional(edit forest: Forest, left: Id?, right: Id?) -> Id? {
 // allow(may-not-terminate): each call has half of the leaves
 pub fn concat_all(edit forest: Forest, leaves: [Id]) -> Id? {
   claim forest.has_headings_of(old forest)
+  claim forest.trades(old forest, leaves.map(leaf => some(leaf)), [result])
 
   if leaves.size <= 1 { return leaves.first() }
   left = concat_all(edit forest, leaves[..leaves.size / 2])
@@ -39,6 +44,7 @@ pub fn concat_all(edit forest: Forest, leaves: [Id]) -> Id? {
 // Links two trees whose heights differ by at most two.
 fn rotate_and_link(edit forest: Forest, left: Id, right: Id) -> Id {
   claim forest.has_headings_of(old forest)
+  claim forest.trades(old forest, [left, right], [result])
 
   if is_much_taller(forest, left, right) {
     (outer, inner) = forest.unlink(left)

@@ -7,6 +7,8 @@
 // Only the few small edits in this file can change a node, and they join and part whole trees at
 // their roots. So the links, the totals and the twins agree after each one. layout.stet builds the
 // larger edits out of them.
+part changes
+
 import ./names { Label }
 import ./shared_list { SharedList }
 import ./terms { Direction, GapKind }
@@ -65,6 +67,7 @@ fn Forest.is_root(self, id: Id) -> Bool {
 pub fn Forest.add_stretch(edit self, length: Int) -> Id {
   require length >= 1
   claim @has_headings_of(old self)
+  claim @trades(old self, [], [result])
 
   @slots.store(Node { shape: :stretch(none), length, in_source: true })
 }
@@ -72,6 +75,7 @@ pub fn Forest.add_stretch(edit self, length: Int) -> Id {
 pub fn Forest.add_gap(edit self, length: Int, kind: GapKind) -> Id {
   require length >= 1
   claim @has_headings_of(old self)
+  claim @trades(old self, [], [result])
 
   @slots.store(Node {
     shape: :gap(kind),
@@ -84,6 +88,7 @@ pub fn Forest.add_gap(edit self, length: Int, kind: GapKind) -> Id {
 pub fn Forest.add_piece(edit self, stretch: Id) -> Id {
   require stretch < @capacity() and @node(stretch).shape is :stretch(none)
   claim @has_headings_of(old self)
+  claim @trades(old self, [], [result])
 
   piece = @slots.store(Node { shape: :piece(stretch), length: @node(stretch).length })
   @slots.set_shape(stretch, :stretch(piece))
@@ -94,6 +99,7 @@ pub fn Forest.add_piece(edit self, stretch: Id) -> Id {
 pub fn Forest.drop_leaf(edit self, leaf: Id) {
   require @is_root(leaf) and @node(leaf).shape is :gap(_) | :stretch(none) | :piece(_)
   claim @has_headings_of(old self)
+  claim @trades(old self, [leaf], [])
 
   if @node(leaf).shape is :piece(stretch) { @slots.set_shape(stretch, :stretch(none)) }
   @slots.vacate(leaf)
@@ -102,6 +108,7 @@ pub fn Forest.drop_leaf(edit self, leaf: Id) {
 pub fn Forest.turn(edit self, id: Id, direction: Direction) {
   require @is_root(id)
   claim @has_headings_of(old self)
+  claim @trades(old self, [], [])
 
   @slots.set_parent(id, none, direction)
 }
@@ -111,6 +118,7 @@ pub fn Forest.link(edit self, left: Id, right: Id) -> Id {
   require left != right, @is_root(left), @is_root(right)
   require @node(left).in_source == @node(right).in_source
   claim @has_headings_of(old self)
+  claim @trades(old self, [left, right], [result])
 
   (first, second) = (@node(left), @node(right))
   pair = @slots.store(Node {
@@ -131,6 +139,7 @@ pub fn Forest.link(edit self, left: Id, right: Id) -> Id {
 pub fn Forest.unlink(edit self, pair: Id) -> (Id, Id) {
   require @is_root(pair)
   claim @has_headings_of(old self)
+  claim @trades(old self, [pair], [result.0, result.1])
 
   node = @node(pair)
   :pair(left, right) = node.shape else panic("only a pair can be unlinked")
@@ -148,6 +157,7 @@ pub fn Forest.wrap(edit self, cover: Cover, body: Id) -> Id {
   require @is_root(body)
   claim (old self).heading(result) is none and @heading(result)?.label == cover.label
   claim every id: Id { id == result or @heading(id) == (old self).heading(id) }
+  claim @trades(old self, [body], [])
 
   contents = @node(body)
   sequence = @slots.store(Node {
@@ -168,6 +178,7 @@ pub fn Forest.unwrap(edit self, sequence: Id) -> (Cover, Id) {
   require @is_root(sequence)
   claim (old self).heading(sequence)?.label == result.0.label and @heading(sequence) is none
   claim every id: Id { id == sequence or @heading(id) == (old self).heading(id) }
+  claim @trades(old self, [], [result.1])
 
   node = @node(sequence)
   :sequence(label, body) = node.shape else panic("only a sequence is wrapped")
@@ -206,19 +217,6 @@ fn Slots.vacate(edit self, id: Id) {
 // The rest of this file says what the forest's claims mean, and is never compiled.
 
 pub spec fn Forest.nodes(self) -> [Node] { @slots.nodes.items }
-
-// What stays the same about a sequence for as long as it has its node.
-pub spec data Heading { label: Label, length: Int, is_source: Bool }
-
-pub spec fn Forest.heading(self, id: Id) -> Heading? {
-  node = try @nodes().get(id)
-  :sequence(label, _) = node.shape else return none
-  Heading { label, length: node.length, is_source: node.in_source }
-}
-
-pub spec fn Forest.has_headings_of(self, other: Forest) -> Bool {
-  every id: Id { @heading(id) == other.heading(id) }
-}
 
 // A node agrees with its parent, its children and its twin.
 pub spec fn is_sound(nodes: [Node], id: Int) -> Bool {
