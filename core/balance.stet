@@ -5,8 +5,10 @@ import ./forest { Forest, Id }
 // Joins two trees, in time that grows with the difference in their heights.
 // allow(may-not-terminate): each call goes one pair further down a balanced tree
 pub fn concat(edit forest: Forest, left: Id, right: Id) -> Id {
+  proved require forest.can_link(left, right)
   claim forest.has_headings_of(old forest)
   claim forest.trades(old forest, [left, right], [result])
+  claim forest.strip(result) == (old forest).joined_strip(left, right)
 
   if is_much_taller(forest, left, right) {
     (outer, inner) = forest.unlink(left)
@@ -23,8 +25,14 @@ pub fn concat(edit forest: Forest, left: Id, right: Id) -> Id {
 
 // The same, where none stands for nothing.
 pub fn concat_optional(edit forest: Forest, left: Id?, right: Id?) -> Id? {
+  proved require if (left, right) is (some(first), some(second)) { forest.can_link(first, second) }
   claim forest.has_headings_of(old forest)
   claim forest.trades(old forest, [left, right], [result])
+  claim match (left, right) {
+    (some(first), some(second)) =>
+      result is some(pair) and forest.strip(pair) == (old forest).joined_strip(first, second)
+    else => result == (left else right) and identical(forest, old forest)
+  }
 
   concat(edit forest, left else return right, right else return left)
 }
@@ -32,8 +40,10 @@ pub fn concat_optional(edit forest: Forest, left: Id?, right: Id?) -> Id? {
 // Joins leaves, in time that grows with their number.
 // allow(may-not-terminate): each call has half of the leaves
 pub fn concat_all(edit forest: Forest, leaves: [Id]) -> Id? {
+  proved require forest.has_no_strips()
   claim forest.has_headings_of(old forest)
   claim forest.trades(old forest, leaves.map(leaf => some(leaf)), [result])
+  claim forest.has_no_strips()
 
   if leaves.size <= 1 { return leaves.first() }
   left = concat_all(edit forest, leaves[..leaves.size / 2])
@@ -43,8 +53,10 @@ pub fn concat_all(edit forest: Forest, leaves: [Id]) -> Id? {
 
 // Links two trees whose heights differ by at most two.
 fn rotate_and_link(edit forest: Forest, left: Id, right: Id) -> Id {
+  proved require forest.can_link(left, right)
   claim forest.has_headings_of(old forest)
   claim forest.trades(old forest, [left, right], [result])
+  claim forest.strip(result) == (old forest).joined_strip(left, right)
 
   if is_much_taller(forest, left, right) {
     (outer, inner) = forest.unlink(left)

@@ -41,10 +41,16 @@ pub data Node {
   parent: Id? = none,
   // Which way the node faces in its parent. Flipping a range only has to change this in one node.
   direction: Direction = :forward,
+  // The first item of a node that's in a source. Only proofs keep it.
+  origin: ProofOnly<Item> = proof_only(Item { source: 0, at: 0 }),
 }
+
+// A position of a source.
+pub spec data Item { source: Label, at: Int }
 
 pub type Forest { slots: Slots = Slots {} }
   claim every id in 0..@slots.nodes.items.size { is_sound(@slots.nodes.items, id) }
+  claim every id in 0..@slots.nodes.items.size { is_in_order(@slots.nodes.items, id) }
 
 // The nodes, apart from the claim, which an edit breaks between its first write and its last.
 type Slots { nodes: SharedList<Node> = SharedList.new(), first_vacant: Id? = none }
@@ -64,18 +70,24 @@ fn Forest.is_root(self, id: Id) -> Bool {
   id < @capacity() and @node(id).parent is none and @node(id).shape is not :vacant(_)
 }
 
-pub fn Forest.add_stretch(edit self, length: Int) -> Id {
+fn Forest.is_source(self, id: Id) -> Bool {
+  @node(id).in_source and @node(id).shape is :sequence(_, _)
+}
+
+pub fn Forest.add_stretch(edit self, length: Int, origin: ProofOnly<Item>) -> Id {
   require length >= 1
   claim @has_headings_of(old self)
   claim @trades(old self, [], [result])
+  claim @strip(result) == origin.extent(length)
 
-  @slots.store(Node { shape: :stretch(none), length, in_source: true })
+  @slots.store(Node { shape: :stretch(none), length, in_source: true, origin })
 }
 
 pub fn Forest.add_gap(edit self, length: Int, kind: GapKind) -> Id {
   require length >= 1
   claim @has_headings_of(old self)
   claim @trades(old self, [], [result])
+  claim @strip(result) is none
 
   @slots.store(Node {
     shape: :gap(kind),
@@ -89,6 +101,7 @@ pub fn Forest.add_piece(edit self, stretch: Id) -> Id {
   require stretch < @capacity() and @node(stretch).shape is :stretch(none)
   claim @has_headings_of(old self)
   claim @trades(old self, [], [result])
+  claim @strip(result) is none
 
   piece = @slots.store(Node { shape: :piece(stretch), length: @node(stretch).length })
   @slots.set_shape(stretch, :stretch(piece))
@@ -106,7 +119,7 @@ pub fn Forest.drop_leaf(edit self, leaf: Id) {
 }
 
 pub fn Forest.turn(edit self, id: Id, direction: Direction) {
-  require @is_root(id)
+  require @is_root(id), direction is :forward or not @node(id).in_source
   claim @has_headings_of(old self)
   claim @trades(old self, [], [])
 
@@ -117,8 +130,11 @@ pub fn Forest.turn(edit self, id: Id, direction: Direction) {
 pub fn Forest.link(edit self, left: Id, right: Id) -> Id {
   require left != right, @is_root(left), @is_root(right)
   require @node(left).in_source == @node(right).in_source
+  require not @is_source(left) and not @is_source(right)
+  proved require @can_link(left, right)
   claim @has_headings_of(old self)
   claim @trades(old self, [left, right], [result])
+  claim @strip(result) == (old self).joined_strip(left, right)
 
   (first, second) = (@node(left), @node(right))
   pair = @slots.store(Node {
@@ -128,6 +144,7 @@ pub fn Forest.link(edit self, left: Id, right: Id) -> Id {
     estimated: first.estimated + second.estimated,
     depth: max(first.depth, second.depth),
     height: max(first.height, second.height) + 1,
+    origin: first.origin,
   })
 
   @slots.set_parent(left, pair, :forward)
@@ -140,6 +157,9 @@ pub fn Forest.unlink(edit self, pair: Id) -> (Id, Id) {
   require @is_root(pair)
   claim @has_headings_of(old self)
   claim @trades(old self, [pair], [result.0, result.1])
+  claim @can_link(result.0, result.1)
+  claim (old self).strip(pair) == @joined_strip(result.0, result.1)
+  claim @has_freed(old self, pair, result.0, result.1)
 
   node = @node(pair)
   :pair(left, right) = node.shape else panic("only a pair can be unlinked")
@@ -154,10 +174,12 @@ pub data Cover { label: Label, direction: Direction = :forward }
 
 // Returns a new sequence that has a tree as its contents.
 pub fn Forest.wrap(edit self, cover: Cover, body: Id) -> Id {
-  require @is_root(body)
+  require @is_root(body), not @is_source(body)
+  proved require @can_wrap(cover, body)
   claim (old self).heading(result) is none and @heading(result)?.label == cover.label
   claim every id: Id { id == result or @heading(id) == (old self).heading(id) }
   claim @trades(old self, [body], [])
+  claim @heading(result) is some(heading) and heading.extent() == (old self).strip(body)
 
   contents = @node(body)
   sequence = @slots.store(Node {
@@ -167,6 +189,7 @@ pub fn Forest.wrap(edit self, cover: Cover, body: Id) -> Id {
     estimated: contents.estimated,
     depth: contents.depth + 1,
     direction: cover.direction,
+    origin: contents.origin,
   })
 
   @slots.set_parent(body, sequence, :forward)
@@ -179,6 +202,9 @@ pub fn Forest.unwrap(edit self, sequence: Id) -> (Cover, Id) {
   claim (old self).heading(sequence)?.label == result.0.label and @heading(sequence) is none
   claim every id: Id { id == sequence or @heading(id) == (old self).heading(id) }
   claim @trades(old self, [], [result.1])
+  claim (old self).heading(sequence) is some(heading) and heading.extent() == @strip(result.1)
+  claim @can_wrap(result.0, result.1)
+  claim @has_freed(old self, sequence, result.1, result.1)
 
   node = @node(sequence)
   :sequence(label, body) = node.shape else panic("only a sequence is wrapped")
@@ -255,6 +281,26 @@ pub spec fn is_sound(nodes: [Node], id: Int) -> Bool {
     :vacant(_) => true
   }
 }
+
+// A source's nodes face forward, and their origins count its items from 0, in order. Nothing holds
+// a source.
+spec fn is_in_order(nodes: [Node], id: Int) -> Bool {
+  node = nodes.get(id) else return false
+  if not node.in_source { return true }
+  node.direction is :forward and match node.shape {
+    :pair(left, right) => nodes.get(left) is some(first)
+      and nodes.get(right) is some(second)
+      and first.origin == node.origin
+      and second.origin == node.origin.ahead(first.length)
+    :sequence(label, body) => node.parent is none
+      and node.origin == Item { source: label, at: 0 }
+      and nodes.get(body) is some(contents)
+      and contents.origin == node.origin
+    else => true
+  }
+}
+
+pub spec fn Item.ahead(self, steps: Int) -> Item { Item { source: @source, at: @at + steps } }
 
 spec fn has_child(node: Node, id: Int) -> Bool {
   match node.shape {

@@ -16,7 +16,7 @@ test "a reversed pair comes apart with its halves swapped and reversed" {
 
 test "a stretch is placed for as long as its piece lasts" {
   var forest = Forest.new()
-  stretch = forest.add_stretch(5)
+  stretch = forest.add_stretch(5, proof_only(Item { source: 0, at: 0 }))
   piece = forest.add_piece(stretch)
   expect forest.node(stretch).shape == :stretch(piece) and forest.node(piece).length == 5
   forest.drop_leaf(piece)
@@ -25,7 +25,7 @@ test "a stretch is placed for as long as its piece lasts" {
 
 test "a sequence is unwrapped to what it was made of, and its slot is used again" (cover: Cover) {
   var forest = Forest.new()
-  body = forest.add_stretch(5)
+  body = forest.add_stretch(5, proof_only(Item { source: cover.label, at: 0 }))
   for _ in 0..3 {
     expect forest.unwrap(forest.wrap(cover, body)) == (cover, body)
   }

@@ -6,7 +6,7 @@
 part holes
 
 import ./balance { concat_all, concat_optional }
-import ./forest { Cover, Forest, Id, Node }
+import ./forest { Cover, Extent, Forest, Id, Item, Node }
 import ./names { Label }
 import ./shared_list { SharedList }
 import ./terms { Direction, GapKind }
@@ -50,18 +50,25 @@ pub fn Layout.node_of(self, label: Label) -> read Node { @forest.node(@id_of(lab
 
 pub fn Layout.add_source(edit self, label: Label, length: Int) {
   claim @forest.trades(old @forest, [], [])
+  claim @source(label) == Extent { source: label, start: 0, end: length }
+  claim @has_other_sources_of(old self, label)
 
-  _ = @wrap(Cover { label }, @forest.add_stretch(length))
+  _ = @wrap(Cover { label }, @forest.add_stretch(length, proof_only(Item { source: label, at: 0 })))
 }
 
 pub fn Layout.add_scaffold(edit self, label: Label, parts: [Placing]) {
+  proved require @forest.has_no_strips()
   claim @forest.trades(old @forest, [], [])
+  claim @has_sources_of(old self)
 
   _ = @wrap(Cover { label }, @place_all(parts) else panic("a scaffold has parts"))
 }
 
 pub fn Layout.flip(edit self, label: Label, start: Int, end: Int) {
+  proved require @source(label) is none
+  proved require @forest.has_no_strips()
   claim @forest.trades(old @forest, [], [])
+  claim @has_sources_of(old self)
 
   (hole, range) = @open_range(label, start, end)
   if range is some(id) { @forest.turn(id, :reversed) }
@@ -69,7 +76,10 @@ pub fn Layout.flip(edit self, label: Label, start: Int, end: Int) {
 }
 
 pub fn Layout.replace(edit self, label: Label, start: Int, end: Int, parts: [Placing]) {
+  proved require @source(label) is none
+  proved require @forest.has_no_strips()
   claim @forest.trades(old @forest, [], [])
+  claim @has_sources_of(old self)
 
   (hole, range) = @open_range(label, start, end)
   @release(range)
@@ -86,7 +96,10 @@ pub fn Layout.move(
   at: Int,
   direction: Direction,
 ) {
+  proved require @source(origin) is none and @source(destination) is none
+  proved require @forest.has_no_strips()
   claim @forest.trades(old @forest, [], [])
+  claim @has_sources_of(old self)
 
   (left_behind, range) = @open_range(origin, start, end)
   @fill(left_behind, none)
@@ -95,7 +108,10 @@ pub fn Layout.move(
 }
 
 pub fn Layout.split(edit self, label: Label, at: Int, new_label: Label) {
+  proved require @source(label) is none
+  proved require @forest.has_no_strips()
   claim @forest.trades(old @forest, [], [])
+  claim @has_sources_of(old self)
 
   (hole, cover, body) = @open_contents(label)
   (some(head), some(tail)) = @cut(body, at) else panic("neither half is empty")
@@ -107,7 +123,10 @@ pub fn Layout.split(edit self, label: Label, at: Int, new_label: Label) {
 }
 
 pub fn Layout.join(edit self, first: Label, between: [Placing], second: Label) {
+  proved require @source(first) is none and @source(second) is none
+  proved require @forest.has_no_strips()
   claim @forest.trades(old @forest, [], [])
+  claim @has_sources_of(old self)
 
   (hole, _, body) = @open_contents(second)
   @fill(hole, none)
@@ -118,7 +137,10 @@ pub fn Layout.join(edit self, first: Label, between: [Placing], second: Label) {
 }
 
 pub fn Layout.dissolve(edit self, label: Label) {
+  proved require @source(label) is none
+  proved require @forest.has_no_strips()
   claim @forest.trades(old @forest, [], [])
+  claim @has_sources_of(old self)
 
   (hole, cover, body) = @open_contents(label)
   if hole.is_at_top() { return @release(body) }
@@ -128,7 +150,10 @@ pub fn Layout.dissolve(edit self, label: Label) {
 
 fn Layout.wrap(edit self, cover: Cover, body: Id) -> Id {
   require @find(cover.label) is none
+  proved require @forest.can_wrap(cover, body)
   claim @forest.trades(old @forest, [body], [])
+  claim @source(cover.label) == (old @forest).strip(body) and (old self).source(cover.label) is none
+  claim @has_other_sources_of(old self, cover.label)
 
   while @sequences.size <= cover.label { @sequences.push(none) }
   sequence = @forest.wrap(cover, body)
@@ -138,6 +163,10 @@ fn Layout.wrap(edit self, cover: Cover, body: Id) -> Id {
 
 fn Layout.unwrap(edit self, sequence: Id) -> (Cover, Id) {
   claim @forest.trades(old @forest, [], [result.1])
+  claim (old @forest).heading(sequence)?.label == result.0.label
+  claim (old self).source(result.0.label) == @forest.strip(result.1)
+    and @source(result.0.label) is none
+  claim @has_other_sources_of(old self, result.0.label) and @forest.can_wrap(result.0, result.1)
 
   (cover, body) = @forest.unwrap(sequence)
   @sequences.set(cover.label, none)
@@ -146,11 +175,15 @@ fn Layout.unwrap(edit self, sequence: Id) -> (Cover, Id) {
 
 // Returns a tree of the parts. No sequence may be open that holds one of them.
 fn Layout.place_all(edit self, parts: [Placing]) -> Id? {
+  proved require @forest.has_no_strips()
   claim @forest.trades(old @forest, [], [result])
+  claim @has_sources_of(old self)
+  claim @forest.has_no_strips()
 
   var leaves = List<Id>()
   for part in parts {
     invariant @forest.trades(old @forest, [], leaves.map(leaf => some(leaf)))
+    invariant @forest.has_no_strips() and @has_sources_of(old self)
 
     leaves.push(@place(part))
   }
@@ -159,7 +192,10 @@ fn Layout.place_all(edit self, parts: [Placing]) -> Id? {
 }
 
 fn Layout.place(edit self, part: Placing) -> Id {
+  proved require @forest.has_no_strips()
   claim @forest.trades(old @forest, [], [result])
+  claim @has_sources_of(old self)
+  claim @forest.has_no_strips()
 
   (leaf, direction) = match part {
     :piece(source, start, end, direction) => (@add_piece(source, start, end), direction)
@@ -173,11 +209,20 @@ fn Layout.place(edit self, part: Placing) -> Id {
 
 // The range may be several stretches, if it has been placed before, so they're replaced with one.
 fn Layout.add_piece(edit self, source: Label, start: Int, end: Int) -> Id {
+  require @node_of(source).in_source
+  proved require @forest.has_no_strips()
   claim @forest.trades(old @forest, [], [result])
+  claim @has_sources_of(old self)
+  claim @forest.has_no_strips()
 
   (hole, unplaced) = @open_range(source, start, end)
+  spec opened = @forest
   @release(unplaced)
-  stretch = @forest.add_stretch(end - start)
+  stretch = @forest.add_stretch(end - start, proof_only(Item { source, at: start }))
+  proof if unplaced is some(strip) {
+    strip_exchanged(opened, @forest, hole.layers, strip, stretch)
+  }
+
   @fill(hole, stretch)
   @forest.add_piece(stretch)
 }
@@ -186,6 +231,7 @@ fn Layout.add_piece(edit self, source: Label, start: Int, end: Int) -> Id {
 // allow(may-not-terminate): each call goes one pair further down a balanced tree
 fn Layout.release(edit self, tree: Id?) {
   claim @forest.trades(old @forest, [tree], [])
+  claim @has_sources_of(old self)
 
   id = tree else return
   node = @forest.node(id)
@@ -204,7 +250,17 @@ fn Layout.release(edit self, tree: Id?) {
 // Makes a node a tree of its own, facing as it did in the sequence that held it. This and `fill`
 // are loops, since scaffolds can be nested to any depth.
 fn Layout.open(edit self, id: Id) -> Hole {
-  claim result.is_closed() and if result.is_at_top() { (old @forest).heading(id) is not none }
+  proved require @forest.has_no_strips()
+  claim result.is_closed()
+  claim if result.is_at_top() {
+    identical(self, old self) and @forest.heading(id) is not none
+  }
+
+  claim result.is_at_top() == ((old @forest).parent(id) is none)
+    and @forest.heading(id) == (old @forest).heading(id)
+
+  claim if not result.is_at_top() { @forest.strip(id) == (old @forest).extent(id) }
+  claim result.restores(self, old self, id)
   claim result.accounts_for(@forest, old @forest, id)
 
   var path: List<Id> = [id], layers = List<Layer>()
@@ -214,16 +270,31 @@ fn Layout.open(edit self, id: Id) -> Hole {
   }
 
   for at in reverse 1..path.size {
-    invariant every step in 1..at { @forest.is_parent(path[step], path[step - 1]) }
+    invariant every step in 1..at { @forest.parent(path[step - 1]) == path[step] }
     invariant Hole { layers }.accounts_for(@forest, old @forest, path[at - 1])
     invariant Hole { layers }.is_closed()
       and if layers.is_empty() { identical(@forest, old @forest) and at == path.size }
+    invariant @forest.extent(id) == (old @forest).extent(id)
+      and @forest.heading(id) == (old @forest).heading(id)
+    invariant layers.is_empty() or @forest.strip(path[at - 1]) == @forest.extent(path[at - 1])
+    invariant Hole { layers }.restores(self, old self, path[at - 1])
 
     if @forest.node(path[at]).shape is :pair(_, _) {
+      spec before = @forest
       (left, right) = @forest.unlink(path[at])
-      layers.push(if left == path[at - 1] { :before(right) } else { :after(left) })
+      layer: Layer = if left == path[at - 1] { :before(right) } else { :after(left) }
+      proof if before.strip(path[at]) is not none {
+        layer_added(before, @forest, layers, path[at], layer, path[at - 1])
+      }
+
+      layers.push(layer)
+      prove Hole { layers }.restores(self, old self, path[at - 1])
     } else {
-      layers.push(:within(@unwrap(path[at]).0))
+      (cover, body) = @unwrap(path[at])
+      prove body == path[at - 1]
+      proof source_opened(@forest, layers, cover, body)
+      layers.push(:within(cover))
+      prove Hole { layers }.restores(self, old self, path[at - 1])
     }
   }
 
@@ -232,8 +303,14 @@ fn Layout.open(edit self, id: Id) -> Hole {
 
 // Takes a sequence out of whatever holds it, and then takes its contents out of it.
 fn Layout.open_contents(edit self, label: Label) -> (Hole, Cover, Id) {
+  proved require @forest.has_no_strips()
   claim result.0.is_closed()
   claim result.0.accounts_for(@forest, old @forest, result.2)
+  claim result.1.label == label and @forest.can_wrap(result.1, result.2)
+  claim @forest.strip(result.2) == (old self).source(label) and @source(label) is none
+  claim every id: Id { id == result.2 or @forest.strip(id) is none }
+  claim @has_other_sources_of(old self, label)
+    and (result.0.is_at_top() or (old self).source(label) is none)
 
   sequence = @id_of(label)
   hole = @open(sequence)
@@ -243,28 +320,62 @@ fn Layout.open_contents(edit self, label: Label) -> (Hole, Cover, Id) {
 
 // Takes a range out of a sequence. Neither of its ends may be inside a smaller scaffold.
 fn Layout.open_range(edit self, label: Label, start: Int, end: Int) -> (Hole, Id?) {
+  proved require @forest.has_no_strips()
   claim result.0.is_closed() and not result.0.is_at_top()
   claim result.0.accounts_for(@forest, old @forest, result.1)
   claim if start == end { result.1 is none }
+  claim if (old self).source(label) is none {
+    @forest.has_no_strips() and @has_sources_of(old self)
+  }
+
+  claim if (old self).source(label) is not none and start < end {
+    @forest.strip_of(result.1) == Extent { source: label, start, end }
+      and result.0.restores(self, old self, result.1)
+  }
 
   (outer, cover, body) = @open_contents(label)
   var hole = outer
+  proof source_opened(@forest, hole.layers, cover, body)
   hole.layers.push(:within(cover))
+  spec whole = @forest
   (rest, tail) = @cut(body, end)
-  (head, range) = if start == end { (rest, none) } else { @cut(rest, start) }
+  proof if rest is some(inner) and whole.strip(body) is not none {
+    if tail is some(id) {
+      layer_added(whole, @forest, hole.layers, body, :before(id), inner)
+    } else {
+      strip_exchanged(whole, @forest, hole.layers, body, inner)
+    }
+  }
+
   if tail is some(id) { hole.layers.push(:before(id)) }
+  spec shortened = @forest
+  (head, range) = if start == end { (rest, none) } else { @cut(rest, start) }
+  proof if rest is some(tree) and range is some(inner) and whole.strip(body) is not none {
+    if head is some(id) {
+      layer_added(shortened, @forest, hole.layers, tree, :after(id), inner)
+    } else {
+      strip_exchanged(shortened, @forest, hole.layers, tree, inner)
+    }
+  }
+
   if head is some(id) { hole.layers.push(:after(id)) }
   (hole, range)
 }
 
 fn Layout.fill(edit self, take hole: Hole, contents: Id?) {
-  proved require hole.is_closed()
+  proved require hole.is_closed() and fits(@forest, hole.layers, contents)
   claim every id: Id {
     if @forest.is_loose(id) {
       (old @forest).is_loose(id)
         and not (old hole).holds(id)
         and (id != contents or (old hole).is_at_top())
     }
+  }
+
+  claim @forest.has_no_strips()
+  claim match source_from(old @forest, (old hole).layers, contents) {
+    some(whole) => @source(whole.source) == whole and @has_other_sources_of(old self, whole.source)
+    none => @has_sources_of(old self)
   }
 
   var tree = contents
@@ -282,11 +393,26 @@ fn Layout.fill(edit self, take hole: Hole, contents: Id?) {
     }
 
     invariant if at == hole.layers.size { tree == contents }
+    invariant fits(@forest, hole.layers[..at], tree)
+    invariant match source_from(old @forest, hole.layers, contents) {
+      some(whole) if at == 0 =>
+        @source(whole.source) == whole and @has_other_sources_of(old self, whole.source)
+      other => @has_sources_of(old self) and source_from(@forest, hole.layers[..at], tree) == other
+    }
 
+    spec (before, inner) = (@forest, tree)
     tree = match layer {
       :after(left) => concat_optional(edit @forest, left, tree)
       :before(right) => concat_optional(edit @forest, tree, right)
       :within(cover) => @wrap(cover, tree else panic("no edit leaves a sequence empty"))
+    }
+
+    proof if inner is some(strip)
+        and before.strip(strip) is not none
+        and layer is not :within(_)
+        and tree is some(pair) {
+      layer_removed(before, @forest, hole.layers[..at + 1], strip, pair)
+      prove hole.layers[..at + 1][..at] == hole.layers[..at]
     }
   }
 }
@@ -294,7 +420,11 @@ fn Layout.fill(edit self, take hole: Hole, contents: Id?) {
 // Parts a tree into its first `at` positions and the rest.
 // allow(may-not-terminate): each call goes one pair further down a balanced tree
 fn Layout.cut(edit self, tree: Id?, at: Int) -> (Id?, Id?) {
+  proved require tree is none or @forest.strip_of(tree) is not none or @forest.has_no_strips()
   claim @forest.trades(old @forest, [tree], [result.0, result.1])
+  claim @has_sources_of(old self)
+  claim if tree is none { result == (none, none) and at == 0 }
+  claim @forest.has_cut((old @forest).strip_of(tree), at, result.0, result.1)
 
   if at == 0 { return (none, tree) }
   id = tree else panic("a cut is inside its tree")
@@ -317,19 +447,23 @@ fn Layout.cut(edit self, tree: Id?, at: Int) -> (Id?, Id?) {
 
 // allow(may-not-terminate): only a piece calls this again, and for a stretch
 fn Layout.cut_leaf(edit self, leaf: Id, at: Int) -> (Id, Id) {
+  proved require @forest.strip(leaf) is not none or @forest.has_no_strips()
   claim @forest.trades(old @forest, [leaf], [result.0, result.1])
+  claim @has_sources_of(old self)
+  claim @forest.has_cut((old @forest).strip(leaf), at, result.0, result.1)
 
-  Node { shape, length, direction, .. } = @forest.node(leaf)
+  Node { shape, length, direction, origin, .. } = @forest.node(leaf)
   own_at = if direction is :forward { at } else { length - at }
   @forest.drop_leaf(leaf)
   (first, second) = match shape {
     :gap(kind) => (@forest.add_gap(own_at, kind), @forest.add_gap(length - own_at, kind))
-    :stretch(_) => (@forest.add_stretch(own_at), @forest.add_stretch(length - own_at))
+    :stretch(_) => (
+      @forest.add_stretch(own_at, origin),
+      @forest.add_stretch(length - own_at, proof_only(origin.ahead(own_at))),
+    )
     :piece(stretch) => {
       // Twins are the same length, so the source is cut at the same place.
-      hole = @open(stretch)
-      (low, high) = @cut_leaf(stretch, own_at)
-      @fill(hole, @forest.link(low, high))
+      (low, high) = @cut_in_source(stretch, own_at)
       (@forest.add_piece(low), @forest.add_piece(high))
     }
     else => panic("no cut is inside a smaller scaffold")
@@ -338,4 +472,22 @@ fn Layout.cut_leaf(edit self, leaf: Id, at: Int) -> (Id, Id) {
   @forest.turn(first, direction)
   @forest.turn(second, direction)
   if direction is :forward { (first, second) } else { (second, first) }
+}
+
+// Cuts a stretch in two, and leaves both halves in its source.
+// allow(may-not-terminate): a stretch is cut without calling this again
+fn Layout.cut_in_source(edit self, stretch: Id, at: Int) -> (Id, Id) {
+  proved require @forest.has_no_strips()
+    and @forest.extent(stretch) is not none
+    and @forest.heading(stretch) is none
+  claim @forest.trades(old @forest, [], [])
+  claim @has_sources_of(old self)
+
+  hole = @open(stretch)
+  spec opened = @forest
+  (low, high) = @cut_leaf(stretch, at)
+  halves = @forest.link(low, high)
+  proof strip_exchanged(opened, @forest, hole.layers, stretch, halves)
+  @fill(hole, halves)
+  (low, high)
 }

@@ -1,4 +1,4 @@
-import ./forest { Cover }
+import ./forest { Cover, Item }
 
 // The source has 10 items. Its first 6 are reversed in `inner`, after a gap of 2. `outer` has a gap
 // of 3, and then `inner` reversed.
@@ -6,8 +6,11 @@ data Sample { forest: Forest, source: Id, inner: Id, outer: Id }
 
 fn sample() -> Sample {
   var forest = Forest.new()
-  placed = forest.add_stretch(6)
-  source = forest.wrap(Cover { label: 0 }, forest.link(placed, forest.add_stretch(4)))
+  placed = forest.add_stretch(6, proof_only(Item { source: 0, at: 0 }))
+  source = forest.wrap(
+    Cover { label: 0 },
+    forest.link(placed, forest.add_stretch(4, proof_only(Item { source: 0, at: 6 }))),
+  )
   piece = forest.add_piece(placed)
   forest.turn(piece, :reversed)
   contents = forest.link(forest.add_gap(2, :known), piece)
