@@ -6,6 +6,8 @@ part of scaffolds
 
 // Reverses a range of a scaffold, and everything that's in it.
 pub fn Assembly.flip(edit self, span: Span) fails Problem {
+  claim @has_items_of(old self) by { items_are_kept(old self, self) }
+
   @layout.flip(@check_editable(span), span.start, span.end)
 }
 
@@ -36,6 +38,8 @@ pub fn Assembly.replace(edit self, span: Span, parts: [Part]) fails Problem {
 // are before the move.
 pub fn Assembly.move(edit self, span: Span, before: Position, direction: Direction = :forward)
     fails Problem {
+  claim @has_items_of(old self) by { items_are_kept(old self, self) }
+
   origin = @check_editable(span)
   destination = @check_editable(Span(before.name, before.at, before.at))
   length = span.end - span.start

@@ -7,6 +7,8 @@ pub type Joint = touching | gap(Int, GapKind)
 // Breaks a scaffold before a position. The rest becomes a new scaffold. If the scaffold is placed
 // in a larger one, both halves stay there, so no position of the larger one changes.
 pub fn Assembly.split(edit self, before: Position, new_name: Str) fails Problem {
+  claim @has_items_of(old self) by { items_are_kept(old self, self) }
+
   label = @check_editable(Span(before.name, before.at, before.at))
   @check_unused(new_name)
   if before.at == 0 { fail Problem.would_be_empty(before.name) }
@@ -17,6 +19,8 @@ pub fn Assembly.split(edit self, before: Position, new_name: Str) fails Problem 
 // Adds the parts of `second` to the end of `first`. Then `second` no longer exists, and so is gone
 // from any scaffold that it was placed in. To join other ends, flip one of them first.
 pub fn Assembly.join(edit self, first: Str, joint: Joint, second: Str) fails Problem {
+  claim @has_items_of(old self) by { items_are_kept(old self, self) }
+
   (kept, taken) = (@scaffold_label(first), @scaffold_label(second))
   if @position_in(kept, taken, 0) is not none or @position_in(taken, kept, 0) is not none {
     fail Problem.not_separate(first, second)
@@ -34,5 +38,11 @@ pub fn Assembly.join(edit self, first: Str, joint: Joint, second: Str) fails Pro
 // Ends a scaffold. If it's placed in a larger one, its parts take its place there. Otherwise
 // they're free to be placed again.
 pub fn Assembly.dissolve(edit self, name: Str) fails Problem {
+  claim if (old self).id_named(name) is some(id) and (old self).forest().parent(id) is not none {
+    @has_items_of(old self)
+  } by {
+    items_are_kept(old self, self)
+  }
+
   @layout.dissolve(@scaffold_label(name))
 }

@@ -32,3 +32,26 @@ spec fn Assembly.is_on_top(self, position: Position, top: Site) -> Bool {
     and walk.is_wanted(@forest(), top.id, :top)
     and walk.content(@forest(), top) == walk.content(@forest(), site)
 }
+
+// The length of the source that has a name.
+spec fn Assembly.source_length(self, name: Str) -> Int? {
+  heading = try @forest().heading(try @id_named(name))
+  if heading.is_source { heading.length } else { none }
+}
+
+// Whether a position is one of a source, whose item some top scaffold shows.
+spec fn Assembly.places(self, item: Position) -> Bool {
+  @source_length(item.name) is not none
+    and @site(item.name, item.at) is some(site)
+    and walk.is_in_a_scaffold(@forest(), site)
+}
+
+// The same sources are there, with the same lengths.
+spec fn Assembly.has_sources_of(self, before: Assembly) -> Bool {
+  every name: Text { @source_length(name) == before.source_length(name) }
+}
+
+// The same items of the same sources are in scaffolds, so none has been lost or gained.
+spec fn Assembly.has_items_of(self, before: Assembly) -> Bool {
+  @has_sources_of(before) and every item: Position { @places(item) == before.places(item) }
+}

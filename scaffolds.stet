@@ -6,9 +6,9 @@
 
 pub module
 
-part problem, placing, lift, edits, joins, distance, features, meaning
+part problem, placing, lift, edits, joins, distance, features, meaning, lemmas
 
-import ./core/forest { Forest, Id, Node }
+import ./core/forest { Forest, Id, Item, Node }
 import ./core/layout { Layout, Placing }
 import ./core/names { Label, Names }
 import ./core/terms
@@ -48,6 +48,10 @@ pub type Part =
 pub type Assembly { names: Names, layout: Layout }
   // Everything is in a source or a scaffold, and no edit has left a part behind.
   claim @layout.forest.is_tidy()
+  // Every source has a name.
+  claim every label: Label {
+    if @layout.source(label) is not none { label < @names.all().size }
+  }
   // An edit that's refused changes nothing.
   claim every pub method {
     if fails { identical(self, old self) }

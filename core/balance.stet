@@ -9,6 +9,7 @@ pub fn concat(edit forest: Forest, left: Id, right: Id) -> Id {
   claim forest.has_headings_of(old forest)
   claim forest.trades(old forest, [left, right], [result])
   claim forest.strip(result) == (old forest).joined_strip(left, right)
+  claim forest.has_stretches_of(old forest)
 
   if is_much_taller(forest, left, right) {
     (outer, inner) = forest.unlink(left)
@@ -34,6 +35,8 @@ pub fn concat_optional(edit forest: Forest, left: Id?, right: Id?) -> Id? {
     else => result == (left else right) and identical(forest, old forest)
   }
 
+  claim forest.has_stretches_of(old forest)
+
   concat(edit forest, left else return right, right else return left)
 }
 
@@ -44,6 +47,7 @@ pub fn concat_all(edit forest: Forest, leaves: [Id]) -> Id? {
   claim forest.has_headings_of(old forest)
   claim forest.trades(old forest, leaves.map(leaf => some(leaf)), [result])
   claim forest.has_no_strips()
+  claim forest.has_stretches_of(old forest)
 
   if leaves.size <= 1 { return leaves.first() }
   left = concat_all(edit forest, leaves[..leaves.size / 2])
@@ -57,6 +61,7 @@ fn rotate_and_link(edit forest: Forest, left: Id, right: Id) -> Id {
   claim forest.has_headings_of(old forest)
   claim forest.trades(old forest, [left, right], [result])
   claim forest.strip(result) == (old forest).joined_strip(left, right)
+  claim forest.has_stretches_of(old forest)
 
   if is_much_taller(forest, left, right) {
     (outer, inner) = forest.unlink(left)

@@ -52,6 +52,14 @@ pub spec fn Item.extent(self, length: Int) -> Extent {
   Extent { source: @source, start: @at, end: @at + length }
 }
 
+pub spec fn Extent.head(self, at: Int) -> Extent { Extent { ..self, end: @start + at } }
+
+pub spec fn Extent.tail(self, at: Int) -> Extent { Extent { ..self, start: @start + at } }
+
+pub spec fn Extent.has(self, item: Item) -> Bool {
+  item.source == @source and @start <= item.at < @end
+}
+
 pub spec fn Extent.is_just_before(self, next: Extent) -> Bool {
   @source == next.source and @end == next.start
 }
@@ -114,8 +122,7 @@ pub spec fn Forest.can_wrap(self, cover: Cover, body: Id) -> Bool {
 // strip, neither is.
 pub spec fn Forest.has_cut(self, strip: Extent?, at: Int, head: Id?, tail: Id?) -> Bool {
   whole = strip else return @strip_of(head) is none and @strip_of(tail) is none
-  middle = whole.start + at
-  @holds(head, Extent { ..whole, end: middle }) and @holds(tail, Extent { ..whole, start: middle })
+  @holds(head, whole.head(at)) and @holds(tail, whole.tail(at))
 }
 
 spec fn Forest.holds(self, tree: Id?, items: Extent) -> Bool {
@@ -135,5 +142,43 @@ pub spec fn Forest.has_freed(self, before: Forest, root: Id, first: Id, last: Id
           @parent(id) == before.parent(id)
         }
     }
+  }
+}
+
+pub spec data Stretch { items: Extent, is_placed: Bool }
+
+pub spec fn Forest.stretch(self, id: Id) -> Stretch? {
+  opaque
+
+  claim if result is some(stretch) { @extent(id) == stretch.items }
+
+  :stretch(twin) = (try @nodes().get(id)).shape else return none
+  Stretch { items: try @extent(id), is_placed: twin is not none }
+}
+
+pub spec fn Forest.has_stretches_of(self, other: Forest) -> Bool {
+  every id: Id { @stretch(id) == other.stretch(id) }
+}
+
+pub spec fn Forest.has_other_stretches_of(self, other: Forest, changed: Id) -> Bool {
+  every id: Id { id == changed or @stretch(id) == other.stretch(id) }
+}
+
+// Whether an item is in a stretch that a piece shows.
+pub spec fn Forest.is_placed(self, item: Item) -> Bool {
+  any id: Id {
+    @stretch(id) is some(stretch) and stretch.is_placed and stretch.items.has(item)
+  }
+}
+
+// The same items are placed, though their stretches may have been cut.
+pub spec fn Forest.places_same_items(self, other: Forest) -> Bool {
+  every item: Item { @is_placed(item) == other.is_placed(item) }
+}
+
+// This forest places the items that the other does, and those of one of the other's stretches.
+pub spec fn Forest.places_also(self, other: Forest, id: Id) -> Bool {
+  other.stretch(id) is some(added) and every item: Item {
+    @is_placed(item) == (other.is_placed(item) or added.items.has(item))
   }
 }

@@ -79,6 +79,8 @@ pub fn Forest.add_stretch(edit self, length: Int, origin: ProofOnly<Item>) -> Id
   claim @has_headings_of(old self)
   claim @trades(old self, [], [result])
   claim @strip(result) == origin.extent(length)
+  claim (old self).stretch(result) is none and @stretch(result)?.is_placed == false
+  claim @has_other_stretches_of(old self, result) and @places_same_items(old self)
 
   @slots.store(Node { shape: :stretch(none), length, in_source: true, origin })
 }
@@ -88,6 +90,7 @@ pub fn Forest.add_gap(edit self, length: Int, kind: GapKind) -> Id {
   claim @has_headings_of(old self)
   claim @trades(old self, [], [result])
   claim @strip(result) is none
+  claim @has_stretches_of(old self)
 
   @slots.store(Node {
     shape: :gap(kind),
@@ -102,6 +105,7 @@ pub fn Forest.add_piece(edit self, stretch: Id) -> Id {
   claim @has_headings_of(old self)
   claim @trades(old self, [], [result])
   claim @strip(result) is none
+  claim @has_other_stretches_of(old self, stretch) and @places_also(old self, stretch)
 
   piece = @slots.store(Node { shape: :piece(stretch), length: @node(stretch).length })
   @slots.set_shape(stretch, :stretch(piece))
@@ -113,6 +117,10 @@ pub fn Forest.drop_leaf(edit self, leaf: Id) {
   require @is_root(leaf) and @node(leaf).shape is :gap(_) | :stretch(none) | :piece(_)
   claim @has_headings_of(old self)
   claim @trades(old self, [leaf], [])
+  claim match (old self).nodes()[leaf].shape {
+    :piece(stretch) => (old self).places_also(self, stretch)
+    else => @places_same_items(old self)
+  }
 
   if @node(leaf).shape is :piece(stretch) { @slots.set_shape(stretch, :stretch(none)) }
   @slots.vacate(leaf)
@@ -122,6 +130,7 @@ pub fn Forest.turn(edit self, id: Id, direction: Direction) {
   require @is_root(id), direction is :forward or not @node(id).in_source
   claim @has_headings_of(old self)
   claim @trades(old self, [], [])
+  claim @has_stretches_of(old self)
 
   @slots.set_parent(id, none, direction)
 }
@@ -135,6 +144,7 @@ pub fn Forest.link(edit self, left: Id, right: Id) -> Id {
   claim @has_headings_of(old self)
   claim @trades(old self, [left, right], [result])
   claim @strip(result) == (old self).joined_strip(left, right)
+  claim @has_stretches_of(old self)
 
   (first, second) = (@node(left), @node(right))
   pair = @slots.store(Node {
@@ -160,6 +170,7 @@ pub fn Forest.unlink(edit self, pair: Id) -> (Id, Id) {
   claim @can_link(result.0, result.1)
   claim (old self).strip(pair) == @joined_strip(result.0, result.1)
   claim @has_freed(old self, pair, result.0, result.1)
+  claim @has_stretches_of(old self)
 
   node = @node(pair)
   :pair(left, right) = node.shape else panic("only a pair can be unlinked")
@@ -180,6 +191,7 @@ pub fn Forest.wrap(edit self, cover: Cover, body: Id) -> Id {
   claim every id: Id { id == result or @heading(id) == (old self).heading(id) }
   claim @trades(old self, [body], [])
   claim @heading(result) is some(heading) and heading.extent() == (old self).strip(body)
+  claim @has_stretches_of(old self)
 
   contents = @node(body)
   sequence = @slots.store(Node {
@@ -205,6 +217,7 @@ pub fn Forest.unwrap(edit self, sequence: Id) -> (Cover, Id) {
   claim (old self).heading(sequence) is some(heading) and heading.extent() == @strip(result.1)
   claim @can_wrap(result.0, result.1)
   claim @has_freed(old self, sequence, result.1, result.1)
+  claim @has_stretches_of(old self)
 
   node = @node(sequence)
   :sequence(label, body) = node.shape else panic("only a sequence is wrapped")

@@ -52,6 +52,7 @@ pub fn Layout.add_source(edit self, label: Label, length: Int) {
   claim @forest.trades(old @forest, [], [])
   claim @source(label) == Extent { source: label, start: 0, end: length }
   claim @has_other_sources_of(old self, label)
+  claim @forest.places_same_items(old @forest)
 
   _ = @wrap(Cover { label }, @forest.add_stretch(length, proof_only(Item { source: label, at: 0 })))
 }
@@ -69,6 +70,7 @@ pub fn Layout.flip(edit self, label: Label, start: Int, end: Int) {
   proved require @forest.has_no_strips()
   claim @forest.trades(old @forest, [], [])
   claim @has_sources_of(old self)
+  claim @forest.places_same_items(old @forest)
 
   (hole, range) = @open_range(label, start, end)
   if range is some(id) { @forest.turn(id, :reversed) }
@@ -100,6 +102,7 @@ pub fn Layout.move(
   proved require @forest.has_no_strips()
   claim @forest.trades(old @forest, [], [])
   claim @has_sources_of(old self)
+  claim @forest.places_same_items(old @forest)
 
   (left_behind, range) = @open_range(origin, start, end)
   @fill(left_behind, none)
@@ -112,6 +115,7 @@ pub fn Layout.split(edit self, label: Label, at: Int, new_label: Label) {
   proved require @forest.has_no_strips()
   claim @forest.trades(old @forest, [], [])
   claim @has_sources_of(old self)
+  claim @forest.places_same_items(old @forest)
 
   (hole, cover, body) = @open_contents(label)
   (some(head), some(tail)) = @cut(body, at) else panic("neither half is empty")
@@ -127,6 +131,7 @@ pub fn Layout.join(edit self, first: Label, between: [Placing], second: Label) {
   proved require @forest.has_no_strips()
   claim @forest.trades(old @forest, [], [])
   claim @has_sources_of(old self)
+  claim if between.all(part => part is :gap(_, _)) { @forest.places_same_items(old @forest) }
 
   (hole, _, body) = @open_contents(second)
   @fill(hole, none)
@@ -141,6 +146,9 @@ pub fn Layout.dissolve(edit self, label: Label) {
   proved require @forest.has_no_strips()
   claim @forest.trades(old @forest, [], [])
   claim @has_sources_of(old self)
+  claim if (old self).sequence_with(label) is some(id) and (old @forest).parent(id) is not none {
+    @forest.places_same_items(old @forest)
+  }
 
   (hole, cover, body) = @open_contents(label)
   if hole.is_at_top() { return @release(body) }
@@ -154,6 +162,7 @@ fn Layout.wrap(edit self, cover: Cover, body: Id) -> Id {
   claim @forest.trades(old @forest, [body], [])
   claim @source(cover.label) == (old @forest).strip(body) and (old self).source(cover.label) is none
   claim @has_other_sources_of(old self, cover.label)
+  claim @forest.has_stretches_of(old @forest)
 
   while @sequences.size <= cover.label { @sequences.push(none) }
   sequence = @forest.wrap(cover, body)
@@ -167,6 +176,7 @@ fn Layout.unwrap(edit self, sequence: Id) -> (Cover, Id) {
   claim (old self).source(result.0.label) == @forest.strip(result.1)
     and @source(result.0.label) is none
   claim @has_other_sources_of(old self, result.0.label) and @forest.can_wrap(result.0, result.1)
+  claim @forest.has_stretches_of(old @forest)
 
   (cover, body) = @forest.unwrap(sequence)
   @sequences.set(cover.label, none)
@@ -179,11 +189,13 @@ fn Layout.place_all(edit self, parts: [Placing]) -> Id? {
   claim @forest.trades(old @forest, [], [result])
   claim @has_sources_of(old self)
   claim @forest.has_no_strips()
+  claim if parts.all(part => part is :gap(_, _)) { @forest.has_stretches_of(old @forest) }
 
   var leaves = List<Id>()
   for part in parts {
     invariant @forest.trades(old @forest, [], leaves.map(leaf => some(leaf)))
     invariant @forest.has_no_strips() and @has_sources_of(old self)
+    invariant if parts.all(other => other is :gap(_, _)) { @forest.has_stretches_of(old @forest) }
 
     leaves.push(@place(part))
   }
@@ -196,6 +208,7 @@ fn Layout.place(edit self, part: Placing) -> Id {
   claim @forest.trades(old @forest, [], [result])
   claim @has_sources_of(old self)
   claim @forest.has_no_strips()
+  claim if part is :gap(_, _) { @forest.has_stretches_of(old @forest) }
 
   (leaf, direction) = match part {
     :piece(source, start, end, direction) => (@add_piece(source, start, end), direction)
@@ -256,6 +269,8 @@ fn Layout.open(edit self, id: Id) -> Hole {
     identical(self, old self) and @forest.heading(id) is not none
   }
 
+  claim @forest.has_stretches_of(old @forest)
+
   claim result.is_at_top() == ((old @forest).parent(id) is none)
     and @forest.heading(id) == (old @forest).heading(id)
 
@@ -277,6 +292,7 @@ fn Layout.open(edit self, id: Id) -> Hole {
     invariant @forest.extent(id) == (old @forest).extent(id)
       and @forest.heading(id) == (old @forest).heading(id)
     invariant layers.is_empty() or @forest.strip(path[at - 1]) == @forest.extent(path[at - 1])
+    invariant @forest.has_stretches_of(old @forest)
     invariant Hole { layers }.restores(self, old self, path[at - 1])
 
     if @forest.node(path[at]).shape is :pair(_, _) {
@@ -311,6 +327,9 @@ fn Layout.open_contents(edit self, label: Label) -> (Hole, Cover, Id) {
   claim every id: Id { id == result.2 or @forest.strip(id) is none }
   claim @has_other_sources_of(old self, label)
     and (result.0.is_at_top() or (old self).source(label) is none)
+  claim @forest.has_stretches_of(old @forest)
+  claim (old self).sequence_with(label) is some(id)
+    and result.0.is_at_top() == ((old @forest).parent(id) is none)
 
   sequence = @id_of(label)
   hole = @open(sequence)
@@ -327,6 +346,8 @@ fn Layout.open_range(edit self, label: Label, start: Int, end: Int) -> (Hole, Id
   claim if (old self).source(label) is none {
     @forest.has_no_strips() and @has_sources_of(old self)
   }
+
+  claim @forest.places_same_items(old @forest)
 
   claim if (old self).source(label) is not none and start < end {
     @forest.strip_of(result.1) == Extent { source: label, start, end }
@@ -372,6 +393,8 @@ fn Layout.fill(edit self, take hole: Hole, contents: Id?) {
     }
   }
 
+  claim @forest.has_stretches_of(old @forest)
+
   claim @forest.has_no_strips()
   claim match source_from(old @forest, (old hole).layers, contents) {
     some(whole) => @source(whole.source) == whole and @has_other_sources_of(old self, whole.source)
@@ -393,6 +416,7 @@ fn Layout.fill(edit self, take hole: Hole, contents: Id?) {
     }
 
     invariant if at == hole.layers.size { tree == contents }
+    invariant @forest.has_stretches_of(old @forest)
     invariant fits(@forest, hole.layers[..at], tree)
     invariant match source_from(old @forest, hole.layers, contents) {
       some(whole) if at == 0 =>
@@ -425,6 +449,7 @@ fn Layout.cut(edit self, tree: Id?, at: Int) -> (Id?, Id?) {
   claim @has_sources_of(old self)
   claim if tree is none { result == (none, none) and at == 0 }
   claim @forest.has_cut((old @forest).strip_of(tree), at, result.0, result.1)
+  claim @forest.places_same_items(old @forest)
 
   if at == 0 { return (none, tree) }
   id = tree else panic("a cut is inside its tree")
@@ -451,6 +476,10 @@ fn Layout.cut_leaf(edit self, leaf: Id, at: Int) -> (Id, Id) {
   claim @forest.trades(old @forest, [leaf], [result.0, result.1])
   claim @has_sources_of(old self)
   claim @forest.has_cut((old @forest).strip(leaf), at, result.0, result.1)
+  claim @forest.places_same_items(old @forest)
+  claim if (old @forest).strip(leaf) is not none {
+    @forest.stretch(result.0) is not none and @forest.stretch(result.1) is not none
+  }
 
   Node { shape, length, direction, origin, .. } = @forest.node(leaf)
   own_at = if direction is :forward { at } else { length - at }
@@ -482,6 +511,11 @@ fn Layout.cut_in_source(edit self, stretch: Id, at: Int) -> (Id, Id) {
     and @forest.heading(stretch) is none
   claim @forest.trades(old @forest, [], [])
   claim @has_sources_of(old self)
+  claim @forest.places_same_items(old @forest)
+  claim (old @forest).extent(stretch) is some(whole)
+    and @forest.stretch(result.0)?.items == whole.head(at)
+    and @forest.stretch(result.1)?.items == whole.tail(at)
+    and 0 <= at <= whole.end - whole.start
 
   hole = @open(stretch)
   spec opened = @forest

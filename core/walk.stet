@@ -1,7 +1,7 @@
 // Carries a position from one sequence of a forest to another.
-part meaning, lemmas, laws
+part meaning, items, lemmas, laws
 
-import ./forest { Forest, Id, Node }
+import ./forest { Forest, Id, Item, Node }
 import ./terms { Direction, GapKind }
 
 // A position in a node, counted as if the node weren't reversed in its parent, and a way to face.
