@@ -56,6 +56,12 @@ pub type Assembly { names: Names, layout: Layout }
   claim every pub method {
     if fails { identical(self, old self) }
   }
+  // No edit removes or resizes a source.
+  claim every pub method {
+    every name: Text {
+      if (old self).source_length(name) is some(length) { @source_length(name) == length }
+    }
+  }
 
 pub fn Assembly.new() -> Assembly { Assembly { names: Names.new(), layout: Layout.new() } }
 
@@ -64,6 +70,8 @@ pub fn Assembly.new() -> Assembly { Assembly { names: Names.new(), layout: Layou
 pub fn Assembly.revision(self) -> Assembly { self }
 
 pub fn Assembly.add_source(edit self, name: Str, length: Int) fails Problem {
+  claim if succeeds { @source_length(name) == length }
+
   @check_unused(name)
   if length < 1 { fail Problem.bad_length(length) }
   @layout.add_source(@names.add(name), length)
