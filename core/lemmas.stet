@@ -42,25 +42,30 @@ proof fn one_is_over_the_other(forest: Forest, a: Site, b: Site, low: Site) {
   }
 }
 
-proof fn only_way_up(forest: Forest, low: Site) {
-  claim every high: Site {
-    if is_over(forest, high, low) and high != low {
-      exists(forest, low) and forest.nodes()[low.id].parent is not none
-    }
-  } by {
-    if is_over(forest, high, low) { over_shows_the_same(forest, high, low) }
+proof fn reaches_its_leaf(forest: Forest, site: Site) {
+  decreases rank(forest, site.id)
+  claim reaches(forest, site, leaf_of(forest, site).id)
+
+  if below(forest, site) is some(lower) { reaches_its_leaf(forest, lower) }
+}
+
+proof fn reaches_the_parent(forest: Forest, high: Site, id: Id) {
+  decreases rank(forest, high.id)
+  claim if reaches(forest, high, id) and high.id != id {
+    forest.parent(id) is some(parent) and reaches(forest, high, parent)
   }
 
+  if below(forest, high) is some(lower) { reaches_the_parent(forest, lower, id) }
+}
+
+// Every way down to a node passes through its parent.
+proof fn only_way_up(forest: Forest, id: Id) {
   claim every high: Site {
-    every above: Site {
-      if is_over(forest, high, low) and high != low and below(forest, above) == low {
-        is_over(forest, high, above)
-      }
+    if reaches(forest, high, id) and high.id != id {
+      forest.parent(id) is some(parent) and reaches(forest, high, parent)
     }
   } by {
-    if is_over(forest, high, low) and high != low and below(forest, above) == low {
-      passes_through(forest, high, above, low)
-    }
+    reaches_the_parent(forest, high, id)
   }
 }
 

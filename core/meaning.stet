@@ -100,6 +100,13 @@ pub spec fn is_over(forest: Forest, high: Site, low: Site) -> Bool {
   high == low or (below(forest, high) is some(lower) and is_over(forest, lower, low))
 }
 
+// Whether the way down from a position starts in a node, or passes through it.
+pub spec fn reaches(forest: Forest, high: Site, id: Id) -> Bool {
+  decreases rank(forest, high.id)
+
+  high.id == id or (below(forest, high) is some(lower) and reaches(forest, lower, id))
+}
+
 // Whether a node is one of the sequences that a goal asks for.
 pub spec fn is_wanted(forest: Forest, id: Id, goal: Goal) -> Bool {
   node = forest.nodes().get(id) else return false
@@ -140,6 +147,35 @@ pub spec fn runs_under(forest: Forest, low: Spot, high: Spot) -> Bool {
     if steps >= 0 and exists(forest, low.ahead(steps)) {
       exists(forest, high.ahead(steps))
         and leaf_of(forest, low.ahead(steps)) == leaf_of(forest, high.ahead(steps))
+        and faces_alike_ahead(forest, low, high, steps)
+    }
+  }
+}
+
+spec fn faces_alike_ahead(forest: Forest, a: Spot, b: Spot, steps: Int) -> Bool {
+  (a.direction == b.direction)
+    == (is_turned(forest, a.ahead(steps)) == is_turned(forest, b.ahead(steps)))
+}
+
+// Some steps on, two spots show the same thing, and face the same way along it.
+pub spec fn is_same_ahead(forest: Forest, a: Spot, b: Spot, steps: Int) -> Bool {
+  exists(forest, b.ahead(steps))
+    and content(forest, a.ahead(steps)) == content(forest, b.ahead(steps))
+    and faces_alike_ahead(forest, a, b, steps)
+}
+
+// No sequence that's wanted shows what this position does, and the reason that's given is true.
+pub spec fn is_missing(forest: Forest, site: Site, goal: Goal, reason: Landing) -> Bool {
+  is_true = match reason {
+    :gap(kind) => gap_at(forest, site) == kind
+    :unplaced => forest.stretch(content(forest, site).id)?.is_placed == false
+    :elsewhere => forest.stretch(content(forest, site).id)?.is_placed == true
+    :found(_) => false
+  }
+
+  is_true and every other: Site {
+    if exists(forest, other) and is_wanted(forest, other.id, goal) {
+      content(forest, other) != content(forest, site)
     }
   }
 }

@@ -24,25 +24,19 @@ pub fn carry(forest: Forest, spot: Spot, goal: Goal) -> Run {
       and is_same(forest, spot, found)
   }
 
-  // Each later position of the run is as far along from what was found.
-  claim if exists(forest, spot.site()) and result.landing is :found(found) {
-    result.length >= 1 and every steps in 0..result.length {
-      exists(forest, found.ahead(steps))
-        and content(forest, found.ahead(steps)) == content(forest, spot.ahead(steps))
-    }
+  // The run stays inside the spot's node.
+  claim if exists(forest, spot.site()) {
+    result.length >= 1 and every steps in 0..result.length { exists(forest, spot.ahead(steps)) }
   }
 
-  // If nothing is found, then no such sequence shows it.
+  // Each later position of the run is as far along from what was found, and faces the same way.
+  claim if exists(forest, spot.site()) and result.landing is :found(found) {
+    every steps in 0..result.length { is_same_ahead(forest, spot, found, steps) }
+  }
+
+  // If nothing is found, then no such sequence shows any of the run, and the reason is true of it.
   claim if exists(forest, spot.site()) and result.landing is not :found(_) {
-    every other: Site {
-      if exists(forest, other) and is_wanted(forest, other.id, goal) {
-        content(forest, other) != content(forest, spot.site())
-      }
-    }
-  } by {
-    prove every other: Site { is_over(forest, other, leaf_of(forest, other)) } by {
-      is_over_its_leaf(forest, other)
-    }
+    every steps in 0..result.length { is_missing(forest, spot.ahead(steps), goal, result.landing) }
   }
 
   if climb(forest, spot, goal) is some(above) {
@@ -54,6 +48,27 @@ pub fn carry(forest: Forest, spot: Spot, goal: Goal) -> Run {
 }
 
 fn carry_leaf(forest: Forest, leaf: Spot, goal: Goal) -> Landing {
+  spec is_leaf = exists(forest, leaf.site()) and below(forest, leaf.site()) is none
+  claim if is_leaf and result is :found(found) {
+    is_wanted(forest, found.id, goal) and every steps: Int {
+      if steps >= 0 and exists(forest, leaf.ahead(steps)) {
+        is_same_ahead(forest, leaf, found, steps)
+      }
+    }
+  }
+
+  claim if is_leaf and result is not :found(_) {
+    every site: Site {
+      if exists(forest, site) and leaf_of(forest, site).id == leaf.id {
+        is_missing(forest, site, goal, result)
+      }
+    }
+  } by {
+    prove every other: Site { reaches(forest, other, leaf_of(forest, other).id) } by {
+      reaches_its_leaf(forest, other)
+    }
+  }
+
   if climb(forest, leaf, goal) is some(above) { return :found(above) }
   twin = match forest.node(leaf.id).shape {
     :piece(other) | :stretch(some(other)) => other
@@ -74,7 +89,7 @@ pub fn climb(forest: Forest, start: Spot, goal: Goal) -> Spot? {
 
   claim if exists(forest, start.site()) and result is none {
     every high: Site {
-      if is_over(forest, high, start.site()) { not is_wanted(forest, high.id, goal) }
+      if reaches(forest, high, start.id) { not is_wanted(forest, high.id, goal) }
     }
   }
 
@@ -88,13 +103,13 @@ pub fn climb(forest: Forest, start: Spot, goal: Goal) -> Spot? {
     // No sequence that's wanted has been passed.
     invariant if exists(forest, start.site()) {
       every high: Site {
-        if is_over(forest, high, start.site()) and is_wanted(forest, high.id, goal) {
-          is_over(forest, high, spot.site())
+        if reaches(forest, high, start.id) and is_wanted(forest, high.id, goal) {
+          reaches(forest, high, spot.id)
         }
       }
     }
 
-    proof only_way_up(forest, spot.site())
+    proof only_way_up(forest, spot.id)
     above = try step_up(forest, spot)
     proof if exists(forest, spot.site()) { step_runs_under(forest, above, spot) }
     spot = above
