@@ -72,3 +72,209 @@ proof fn items_are_kept(before: Assembly, after: Assembly) {
     prove after.source_length(item.name) == before.source_length(item.name)
   }
 }
+
+// What isn't in a gap is an item, which its source has at the item's own position.
+proof fn item_is_in_its_source(assembly: Assembly, site: Site) {
+  spec forest = assembly.forest()
+
+  require walk.exists(assembly.forest(), site)
+
+  claim (assembly.item_at(site) is none) == (walk.gap_at(forest, site) is not none)
+  claim (assembly.item_at(site) is none) == (forest.stretch(walk.content(forest, site).id) is none)
+  claim if assembly.item_at(site) is some(item) {
+    assembly.source_length(item.source) == item.source_length
+      and assembly.site(item.source, item.at) is some(home)
+      and walk.content(forest, home) == walk.content(forest, site)
+  }
+
+  walk.is_in_its_source(forest, site)
+  if walk.item_at(forest, site) is some(item) {
+    prove assembly.layout.source(item.source) is not none
+    prove assembly.names.label_of(assembly.names.all()[item.source]) == item.source
+    prove assembly.site(assembly.names.all()[item.source], item.at)
+      == walk.in_its_source(forest, site)
+  }
+}
+
+// Each position of a source shows the item that has its name and number, facing forward.
+proof fn source_shows_itself(assembly: Assembly, source: Text, at: Int) {
+  claim if assembly.source_length(source) is some(source_length)
+      and assembly.site(source, at) is some(site) {
+    assembly.item_at(site) == NamedItem { source, source_length, at }
+      and not walk.is_turned(assembly.forest(), site)
+  }
+
+  if assembly.source_length(source) is not none and assembly.site(source, at) is some(site) {
+    walk.shows_its_own_item(assembly.forest(), site)
+  }
+}
+
+// Within one revision, the reason that the trees give is the one that a caller should be told.
+proof fn reason_is_right(
+  lift: Lift,
+  here: Site,
+  facing: Direction,
+  landing: walk.Landing,
+  reason: Counterpart,
+) {
+  spec forest = lift.origin.forest()
+
+  require lift.other is none, walk.exists(lift.origin.forest(), here)
+  require walk.is_missing(lift.origin.forest(), here, lift.goal, landing)
+  require match (landing, reason) {
+    (:gap(kind), :gap(same)) => kind == same
+    (:unplaced, :unplaced) | (:elsewhere, :elsewhere) => true
+    else => false
+  }
+
+  claim lift.is_right(here, facing, :missing(reason))
+
+  item_is_in_its_source(lift.origin, here)
+  walk.twin_is_in_a_scaffold(forest, here)
+  prove lift.finds_any(here, :top) == walk.is_in_a_scaffold(forest, here)
+  prove not lift.finds_any(here, lift.goal)
+  prove lift.is_reason(here, reason)
+}
+
+// If an item's source is the same in another revision, an answer from there is right from here.
+proof fn crosses_by_its_source(
+  lift: Lift,
+  other: Assembly,
+  here: Site,
+  home: Site,
+  facing: Direction,
+  answer: Answer,
+) {
+  spec inside = Lift { origin: other, other: none, goal: lift.goal }
+
+  require lift.other is some(revision) and identical(revision, other)
+  require walk.exists(lift.origin.forest(), here), walk.exists(other.forest(), home)
+  require lift.origin.item_at(here) is not none, other.item_at(home) == lift.origin.item_at(here)
+  require not walk.is_turned(other.forest(), home)
+  require (facing is :reversed) == walk.is_turned(lift.origin.forest(), here)
+  require Lift { origin: other, other: none, goal: lift.goal }.is_right(home, facing, answer)
+
+  claim lift.is_right(here, :forward, answer) and not lift.disagrees_at(here)
+
+  item_is_in_its_source(other, home)
+  prove every there: Site {
+    lift.finds(here, there, lift.goal) == inside.finds(home, there, lift.goal)
+      and lift.finds(here, there, :top) == inside.finds(home, there, :top)
+  } by {
+    if walk.exists(other.forest(), there) { item_is_in_its_source(other, there) }
+  }
+
+  prove lift.finds_any(here, lift.goal) == inside.finds_any(home, lift.goal)
+  prove lift.finds_any(here, :top) == inside.finds_any(home, :top)
+}
+
+// An item can't be found in a revision that doesn't have its source.
+proof fn source_is_missing(lift: Lift, here: Site) {
+  require lift.other is not none, walk.exists(lift.origin.forest(), here)
+  require lift.origin.item_at(here) is some(item)
+    and lift.destination().source_length(item.source) is none
+  claim lift.is_right(here, :forward, :missing(:missing_source)) and not lift.disagrees_at(here)
+}
+
+// A gap can't be found in another revision.
+proof fn gap_is_missing(lift: Lift, here: Site, kind: GapKind) {
+  require lift.other is not none, walk.exists(lift.origin.forest(), here)
+  require walk.gap_at(lift.origin.forest(), here) == kind
+  claim lift.is_right(here, :forward, :missing(:gap(kind))) and not lift.disagrees_at(here)
+
+  item_is_in_its_source(lift.origin, here)
+}
+
+// A run that the trees carry down to a source shows that source's items, one after another.
+proof fn run_shows_items(assembly: Assembly, spot: Spot, item: Spot, source: Text, steps: Int) {
+  require assembly.id_named(source) == item.id,
+    walk.is_wanted(assembly.forest(), item.id, :level(0))
+  require spot.direction is :forward, walk.is_same_ahead(assembly.forest(), spot, item, steps)
+  claim assembly.source_length(source) is some(source_length)
+    and source_length == assembly.forest().nodes()[item.id].length
+    and assembly.item_at(spot.ahead(steps))
+      == NamedItem { source, source_length, at: item.ahead(steps).at }
+  claim (item.direction is :reversed) == walk.is_turned(assembly.forest(), spot.ahead(steps))
+
+  source_shows_itself(assembly, source, item.ahead(steps).at)
+}
+
+proof fn run_is_a_segment(
+  lift: Lift,
+  spot: Spot,
+  name: Text,
+  counterpart: Counterpart,
+  length: Int,
+) {
+  require lift.origin.id_named(name) == spot.id, spot.direction is :forward
+  require 1 <= length <= Int.max_value() - spot.at, lift.carries_run(spot, counterpart, length)
+  require every steps in 0..length { not lift.disagrees_at(spot.ahead(steps)) }
+  claim lift.carries(Segment {
+    span: Span { name, start: spot.at, end: spot.at + length },
+    counterpart,
+  })
+
+  claim every at in spot.at..spot.at + length { not lift.disagrees_at(Site { id: spot.id, at }) }
+
+  prove every at in spot.at..spot.at + length {
+    lift.is_right(Site { id: spot.id, at }, :forward, nth(counterpart, at - spot.at))
+      and not lift.disagrees_at(Site { id: spot.id, at })
+  } by {
+    prove spot.ahead(at - spot.at) == Site { id: spot.id, at }
+  }
+}
+
+proof fn segment_is_added(
+  lift: Lift,
+  done: Span,
+  before: [Segment],
+  next: Segment,
+  after: [Segment],
+) {
+  require lift.accounts_for(done, before), lift.carries(next), is_added(before, next, after)
+  require next.span.name == done.name, next.span.start == done.end
+  claim lift.accounts_for(Span { ..done, end: next.span.end }, after)
+
+  if after.size == before.size {
+    joined_segment_is_right(lift, before[before.size - 1], next, after[after.size - 1])
+  }
+}
+
+// `next` has been put at the end, or joined to the segment that was last.
+spec fn is_added(before: [Segment], next: Segment, after: [Segment]) -> Bool {
+  after == before + [next]
+    or (before.last() is some(last)
+      and after.last() is some(joined)
+      and after == before.with_item_at(before.size - 1, joined)
+      and joined.span == Span { ..last.span, end: next.span.end }
+      and is_joined(last.counterpart, next.counterpart, joined.counterpart))
+}
+
+proof fn joined_segment_is_right(lift: Lift, first: Segment, second: Segment, joined: Segment) {
+  require lift.carries(first),
+    lift.carries(second),
+    is_joined(first.counterpart, second.counterpart, joined.counterpart)
+  require first.span.name == second.span.name, first.span.end == second.span.start
+  require joined.span == Span { ..first.span, end: second.span.end }
+  claim lift.carries(joined)
+
+  prove every at in joined.span.start..joined.span.end {
+    nth(joined.counterpart, at - joined.span.start)
+      == if at < first.span.end {
+        nth(first.counterpart, at - first.span.start)
+      } else {
+        nth(second.counterpart, at - second.span.start)
+      }
+  }
+}
+
+// The second counterpart carries on from the first, and `joined` is the two together.
+spec fn is_joined(first: Counterpart, second: Counterpart, joined: Counterpart) -> Bool {
+  (:found(a, way), :found(b, other)) =
+    (first, second) else return first == second and joined == first
+  (low, high) = if way is :forward { (a, b) } else { (b, a) }
+  way == other
+    and a.name == b.name
+    and low.end == high.start
+    and joined == :found(Span { ..low, end: high.end }, way)
+}

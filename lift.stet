@@ -44,6 +44,10 @@ pub type Lift { origin: read Assembly, other: read Assembly?, goal: Goal }
 
 pub fn Assembly.lift(self, target: Target) -> Lift fails Problem {
   from self
+  claim succeeds == (@goal_of(target) is not none)
+  claim if succeeds {
+    identical(result.origin, self) and result.other is none and result.goal == @goal_of(target)
+  }
 
   Lift { origin: self, other: none, goal: @goal_for(target) }
 }
@@ -51,30 +55,63 @@ pub fn Assembly.lift(self, target: Target) -> Lift fails Problem {
 // The other revision may be earlier, later or built separately. Their sources are matched by name.
 pub fn Assembly.lift_to(self, other: Assembly, target: Target = :top) -> Lift fails Problem {
   from self, other
+  claim succeeds == (other.goal_of(target) is not none)
+  claim if succeeds {
+    identical(result.origin, self)
+      and result.other is some(revision)
+      and identical(revision, other)
+      and result.goal == other.goal_of(target)
+  }
 
   Lift { origin: self, other, goal: other.goal_for(target) }
 }
 
 // Carries a range to the top scaffolds.
-pub fn Assembly.up(self, span: Span) -> List<Segment> fails Problem { @lift(:top).range(span) }
+pub fn Assembly.up(self, span: Span) -> List<Segment> fails Problem {
+  claim succeeds == @has_span(span)
+  claim if succeeds {
+    Lift { origin: self, other: none, goal: :top }.accounts_for(span, result)
+  }
+
+  @lift(:top).range(span)
+}
 
 // Carries a range to the sources.
 pub fn Assembly.down(self, span: Span) -> List<Segment> fails Problem {
+  claim succeeds == @has_span(span)
+  claim if succeeds {
+    Lift { origin: self, other: none, goal: :level(0) }.accounts_for(span, result)
+  }
+
   @lift(:sources).range(span)
 }
 
 // Carries a range to the top scaffolds of another revision.
 pub fn Assembly.across(self, span: Span, other: Assembly) -> List<Segment> fails Problem {
+  spec lift = Lift { origin: self, other, goal: :top }
+  claim succeeds == (@has_span(span) and not lift.disagrees_on(span))
+  claim if succeeds { lift.accounts_for(span, result) }
+
   @lift_to(other).range(span)
 }
 
 // Returns segments that cover the span exactly, in its order. Each is as long as it can be.
 pub fn Lift.range(self, span: Span) -> List<Segment> fails Problem {
+  claim succeeds == (@origin.has_span(span) and not @disagrees_on(span))
+  claim if succeeds { @accounts_for(span, result) }
+
   id = @origin.layout.id_of(@origin.check_span(span))
   var segments = List<Segment>(), at = span.start
   while at < span.end {
+    invariant @accounts_for(Span { ..span, end: at }, segments) and span.start <= at <= span.end
+    invariant every done in span.start..at { not @disagrees_at(Site { id, at: done }) }
+
     (counterpart, length) = @carry_run(Spot { id, at }, span.end - at)
-    add_segment(edit segments, Segment { span: Span(span.name, at, at + length), counterpart })
+    proof run_is_a_segment(self, Spot { id, at }, span.name, counterpart, length)
+    next = Segment { span: Span(span.name, at, at + length), counterpart }
+    spec (before, added) = (segments, next)
+    add_segment(edit segments, next)
+    proof segment_is_added(self, Span { ..span, end: at }, before, added, segments)
     at += length
   }
 
@@ -83,11 +120,31 @@ pub fn Lift.range(self, span: Span) -> List<Segment> fails Problem {
 
 // Carries one position. If it's found, its span has that one position.
 pub fn Lift.position(self, position: Position) -> Counterpart fails Problem {
+  claim succeeds
+    == (@origin.site(position.name, position.at) is some(here) and not @disagrees_at(here))
+  claim if succeeds {
+    @origin.site(position.name, position.at) is some(here)
+      and is_as_long(result, 1)
+      and @is_right(here, :forward, nth(result, 0))
+  }
+
   @carry_run(@origin.spot_of(position), 1).0
 }
 
 // Carries the positions from a spot on that go together, up to a limit, and says how many they are.
 fn Lift.carry_run(self, spot: Spot, limit: Int) -> (Counterpart, Int) {
+  proved require walk.exists(@origin.forest(), spot.site())
+    and spot.direction is :forward
+    and limit >= 1
+  claim fails == @disagrees_at(spot.site())
+  claim if succeeds {
+    1 <= result.1 <= limit and @carries_run(spot, result.0, result.1)
+  }
+
+  claim if succeeds {
+    every steps in 0..result.1 { not @disagrees_at(spot.ahead(steps)) }
+  }
+
   other = @other else return @origin.carry_run(spot, @goal, limit)
 
   // Revisions have only their sources in common, so the way across goes through those.
@@ -95,22 +152,67 @@ fn Lift.carry_run(self, spot: Spot, limit: Int) -> (Counterpart, Int) {
   length = min(down.length, limit)
   item = match down.landing {
     :found(item) => item
-    :gap(kind) => return (:gap(kind), length)
+    :gap(kind) => {
+      prove every steps in 0..length {
+        @is_right(spot.ahead(steps), :forward, :missing(:gap(kind)))
+          and not @disagrees_at(spot.ahead(steps))
+      } by {
+        gap_is_missing(self, spot.ahead(steps), kind)
+      }
+
+      return (:gap(kind), length)
+    }
     else => panic("every position is an item of a source, or is in a gap")
   }
 
   name = @origin.name_of(item.id)
-  id = other.find_source(name) else return (:missing_source, length)
+  proof run_shows_items(@origin, spot, item, name, 0)
+  id = other.find_source(name) else {
+    prove every steps in 0..length {
+      @is_right(spot.ahead(steps), :forward, :missing(:missing_source))
+        and not @disagrees_at(spot.ahead(steps))
+    } by {
+      run_shows_items(@origin, spot, item, name, steps)
+      source_is_missing(self, spot.ahead(steps))
+    }
+
+    return (:missing_source, length)
+  }
+
   if other.node(id).length != @origin.node(item.id).length { fail Problem.source_differs(name) }
-  other.carry_run(Spot { ..item, id }, @goal, length)
+  home = Spot { ..item, id }
+  (counterpart, carried) = other.carry_run(home, @goal, length)
+  prove every steps in 0..carried {
+    @is_right(spot.ahead(steps), :forward, nth(counterpart, steps))
+      and not @disagrees_at(spot.ahead(steps))
+  } by {
+    run_shows_items(@origin, spot, item, name, steps)
+    source_shows_itself(other, name, home.ahead(steps).at)
+    crosses_by_its_source(
+      self,
+      other,
+      spot.ahead(steps),
+      home.ahead(steps),
+      home.direction,
+      nth(counterpart, steps),
+    )
+  }
+
+  (counterpart, carried)
 }
 
 fn Assembly.find_source(self, name: Str) -> Id? {
+  claim result == if @source_length(name) is none { none } else { @id_named(name) }
+
   id = try @layout.find(try @names.find(name))
   if @node(id).in_source { id } else { none }
 }
 
 fn Assembly.carry_run(self, spot: Spot, goal: Goal, limit: Int) -> (Counterpart, Int) {
+  proved require walk.exists(@forest(), spot.site()) and limit >= 1
+  claim 1 <= result.1 <= limit
+    and Lift { origin: self, other: none, goal }.carries_run(spot, result.0, result.1)
+
   run = walk.carry(@layout.forest, spot, goal)
   length = min(run.length, limit)
   counterpart: Counterpart = match run.landing {
@@ -118,6 +220,17 @@ fn Assembly.carry_run(self, spot: Spot, goal: Goal, limit: Int) -> (Counterpart,
     :gap(kind) => :gap(kind)
     :unplaced => :unplaced
     :elsewhere => :elsewhere
+  }
+
+  spec lift = Lift { origin: self, other: none, goal }
+  prove every steps in 0..length {
+    lift.is_right(spot.ahead(steps), spot.direction, nth(counterpart, steps))
+  } by {
+    if run.landing is :found(start) {
+      prove walk.is_same_ahead(@forest(), spot, start, steps)
+    } else {
+      reason_is_right(lift, spot.ahead(steps), spot.direction, run.landing, counterpart)
+    }
   }
 
   (counterpart, length)
@@ -134,6 +247,8 @@ fn Assembly.goal_for(self, target: Target) -> Goal {
 
 // Adds a segment, or lengthens the last one if the new one continues it.
 fn add_segment(edit segments: List<Segment>, take next: Segment) {
+  claim is_added(old segments, old next, segments)
+
   if edit segments.last() is some(last)
       and joined_counterpart(last.counterpart, next.counterpart) is some(joined) {
     last.span.end = next.span.end
@@ -144,6 +259,8 @@ fn add_segment(edit segments: List<Segment>, take next: Segment) {
 }
 
 fn joined_counterpart(first: Counterpart, second: Counterpart) -> Counterpart? {
+  claim if result is some(joined) { is_joined(first, second, joined) }
+
   if (first, second) is (:found(a, way), :found(b, other)) {
     if way == other { :found(try joined_span(a, b, way), way) } else { none }
   } else {

@@ -55,3 +55,13 @@ spec fn Assembly.has_sources_of(self, before: Assembly) -> Bool {
 spec fn Assembly.has_items_of(self, before: Assembly) -> Bool {
   @has_sources_of(before) and every item: Position { @places(item) == before.places(item) }
 }
+
+// An item, as two revisions can both speak of it.
+spec data NamedItem { source: Text, source_length: Int, at: Int }
+
+// The item that a position shows, or none in a gap.
+spec fn Assembly.item_at(self, site: Site) -> NamedItem? {
+  item = try walk.item_at(@forest(), site)
+  source = try @names.all().get(item.source)
+  NamedItem { source, source_length: try @source_length(source), at: item.at }
+}

@@ -6,7 +6,7 @@
 
 pub module
 
-part problem, placing, lift, edits, joins, distance, features, meaning, lemmas
+part problem, placing, lift, edits, joins, distance, features, meaning, lift_meaning, lemmas
 
 import ./core/forest { Forest, Id, Item, Node }
 import ./core/layout { Layout, Placing }
@@ -138,12 +138,17 @@ fn Assembly.node(self, id: Id) -> read Node { @layout.forest.node(id) }
 fn Assembly.node_named(self, name: Str) -> Node { @layout.node_of(@label_of(name)) }
 
 fn Assembly.name_of(self, sequence: Id) -> Str {
+  claim @id_named(result) == sequence
+
   :sequence(label, _) = @node(sequence).shape else panic("only a sequence has a name")
   @names.text(label)
 }
 
 // The span of `length` positions that begins at a spot in a sequence, and runs the way it faces.
 fn Assembly.span_from(self, spot: Spot, length: Int) -> Span {
+  claim @id_named(result.name) == spot.id and result.end - result.start == length
+  claim spot.at == if spot.direction is :forward { result.start } else { result.end - 1 }
+
   start = if spot.direction is :forward { spot.at } else { spot.at + 1 - length }
   Span(@name_of(spot.id), start, start + length)
 }
