@@ -109,6 +109,84 @@ proof fn source_shows_itself(assembly: Assembly, source: Text, at: Int) {
   }
 }
 
+// No other position of the same sequence shows the item that this one does.
+proof fn item_is_shown_once(assembly: Assembly, site: Site) {
+  spec forest = assembly.forest()
+
+  require walk.exists(assembly.forest(), site)
+
+  claim every other: Site {
+    if walk.exists(forest, other)
+        and other.id == site.id
+        and assembly.item_at(site) is some(item)
+        and assembly.item_at(other) == item {
+      other == site
+    }
+  } by {
+    if walk.exists(forest, other) { item_is_in_its_source(assembly, other) }
+  }
+
+  item_is_in_its_source(assembly, site)
+  walk.shown_once(forest, site)
+}
+
+// If both ways are right, then the way back ends where the way out began.
+proof fn comes_back(
+  out: Lift,
+  back: Lift,
+  start: Position,
+  there: Span,
+  direction: Direction,
+  again: Counterpart,
+) {
+  require identical(back.origin, out.destination()), identical(back.destination(), out.origin)
+  require (out.other is none) == (back.other is none)
+  require there.end - there.start == 1, is_as_long(again, 1)
+  require out.origin.site(start.name, start.at) is some(here)
+    and back.goal == :sequence(here.id)
+    and out.is_right(here, :forward, :found(there.name, there.start, direction))
+  require back.origin.site(there.name, there.start) is some(site)
+    and back.is_right(site, :forward, nth(again, 0))
+  claim is_just(again, start, direction)
+
+  if out.origin.site(start.name, start.at) is some(here)
+      and back.origin.site(there.name, there.start) is some(site) {
+    item_is_shown_once(out.origin, here)
+    walk.shown_once(out.origin.forest(), here)
+    prove out.finds(here, site, out.goal)
+    prove back.finds(site, here, back.goal)
+    prove back.finds_any(site, back.goal)
+    prove again is :found(span, _) and out.origin.site(span.name, span.start) == here
+  }
+}
+
+proof fn level_zero_is_a_source(assembly: Assembly, name: Str) {
+  claim if assembly.id_named(name) is some(id)
+      and walk.is_wanted(assembly.forest(), id, :level(0)) {
+    assembly.source_length(name) is not none
+  }
+}
+
+// Some source shows what a position does, unless that's in a gap.
+proof fn sources_have_every_item(assembly: Assembly, site: Site) {
+  spec forest = assembly.forest()
+
+  require walk.exists(assembly.forest(), site)
+
+  claim (assembly.item_at(site) is none) == (walk.gap_at(forest, site) is not none)
+  claim Lift { origin: assembly, other: none, goal: :level(0) }.finds_any(site, :level(0))
+    == (walk.gap_at(forest, site) is none)
+
+  item_is_in_its_source(assembly, site)
+  prove every other: Site {
+    if walk.exists(forest, other) and walk.is_wanted(forest, other.id, :level(0)) {
+      walk.item_at(forest, other) is not none
+    }
+  } by {
+    walk.shows_its_own_item(forest, other)
+  }
+}
+
 // Within one revision, the reason that the trees give is the one that a caller should be told.
 proof fn reason_is_right(
   lift: Lift,

@@ -6,7 +6,7 @@
 
 pub module
 
-part problem, placing, lift, edits, joins, distance, features, meaning, lift_meaning, lemmas
+part problem, placing, lift, edits, joins, distance, features, meaning, lift_meaning, lemmas, laws
 
 import ./core/forest { Forest, Id, Item, Node }
 import ./core/layout { Layout, Placing }

@@ -90,7 +90,7 @@ proof fn same_content_is_in_line(forest: Forest, a: Site, b: Site) {
 }
 
 // No other position of the same node shows what this one does.
-proof fn shown_once(forest: Forest, site: Site) {
+pub proof fn shown_once(forest: Forest, site: Site) {
   require exists(forest, site)
   claim every other: Site {
     if exists(forest, other)
