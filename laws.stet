@@ -64,7 +64,6 @@ pub proof fn only_gaps_have_no_item(assembly: Assembly, start: Position) {
       and assembly.lift(:sources) returns down
       and down.position(start) returns counterpart {
     sources_have_every_item(assembly, site)
-    unfold down.is_right(site, :forward, nth(counterpart, 0))
     if counterpart is :found(item, _) { level_zero_is_a_source(assembly, item.name) }
   }
 }

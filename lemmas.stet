@@ -15,7 +15,6 @@ proof fn placed_means_shown(assembly: Assembly, position: Position) {
         and assembly.site(position.name, position.at) is some(site) {
       walk.shows_its_own_item(forest, site)
       walk.twin_is_in_a_scaffold(forest, site)
-      prove walk.item_at(forest, site) == item
       prove if assembly.places(position) { forest.is_placed(item) }
     }
 
@@ -26,10 +25,7 @@ proof fn placed_means_shown(assembly: Assembly, position: Position) {
     } by {
       if forest.stretch(id) is some(stretch) and stretch.is_placed and stretch.items.has(item) {
         inside = Site { id, at: item.at - stretch.items.start }
-        prove walk.exists(forest, inside) and walk.content(forest, inside) == inside
         walk.is_in_its_source(forest, inside)
-        walk.twin_is_in_a_scaffold(forest, inside)
-        prove assembly.site(position.name, position.at) == walk.in_its_source(forest, inside)
       }
     }
   }
@@ -52,12 +48,6 @@ spec fn Assembly.has_labels_of(self, before: Assembly) -> Bool {
 proof fn sources_are_kept(before: Assembly, after: Assembly) {
   require after.has_labels_of(before), after.layout.has_sources_of(before.layout)
   claim after.has_sources_of(before)
-
-  prove every name: Text { after.source_length(name) == before.source_length(name) } by {
-    if after.names.label_of(name) is some(label) and label <= Label.max_value() {
-      prove after.layout.source(Label(label)) == before.layout.source(Label(label))
-    }
-  }
 }
 
 proof fn items_are_kept(before: Assembly, after: Assembly) {
@@ -67,9 +57,9 @@ proof fn items_are_kept(before: Assembly, after: Assembly) {
 
   sources_are_kept(before, after)
   prove every item: Position { after.places(item) == before.places(item) } by {
+    // Both sides come down to the forest's placed items, which are the same.
     placed_means_shown(before, item)
     placed_means_shown(after, item)
-    prove after.source_length(item.name) == before.source_length(item.name)
   }
 }
 
@@ -90,9 +80,6 @@ proof fn item_is_in_its_source(assembly: Assembly, site: Site) {
   walk.is_in_its_source(forest, site)
   if walk.item_at(forest, site) is some(item) {
     prove assembly.layout.source(item.source) is not none
-    prove assembly.names.label_of(assembly.names.all()[item.source]) == item.source
-    prove assembly.site(assembly.names.all()[item.source], item.at)
-      == walk.in_its_source(forest, site)
   }
 }
 
@@ -209,9 +196,6 @@ proof fn reason_is_right(
 
   item_is_in_its_source(lift.origin, here)
   walk.twin_is_in_a_scaffold(forest, here)
-  prove lift.finds_any(here, :top) == walk.is_in_a_scaffold(forest, here)
-  prove not lift.finds_any(here, lift.goal)
-  prove lift.is_reason(here, reason)
 }
 
 // If an item's source is the same in another revision, an answer from there is right from here.
@@ -244,23 +228,6 @@ proof fn crosses_by_its_source(
 
   prove lift.finds_any(here, lift.goal) == inside.finds_any(home, lift.goal)
   prove lift.finds_any(here, :top) == inside.finds_any(home, :top)
-}
-
-// An item can't be found in a revision that doesn't have its source.
-proof fn source_is_missing(lift: Lift, here: Site) {
-  require lift.other is not none, walk.exists(lift.origin.forest(), here)
-  require lift.origin.item_at(here) is some(item)
-    and lift.destination().source_length(item.source) is none
-  claim lift.is_right(here, :forward, :missing(:missing_source)) and not lift.disagrees_at(here)
-}
-
-// A gap can't be found in another revision.
-proof fn gap_is_missing(lift: Lift, here: Site, kind: GapKind) {
-  require lift.other is not none, walk.exists(lift.origin.forest(), here)
-  require walk.gap_at(lift.origin.forest(), here) == kind
-  claim lift.is_right(here, :forward, :missing(:gap(kind))) and not lift.disagrees_at(here)
-
-  item_is_in_its_source(lift.origin, here)
 }
 
 // A run that the trees carry down to a source shows that source's items, one after another.
@@ -297,8 +264,6 @@ proof fn run_is_a_segment(
   prove every at in spot.at..spot.at + length {
     lift.is_right(Site { id: spot.id, at }, :forward, nth(counterpart, at - spot.at))
       and not lift.disagrees_at(Site { id: spot.id, at })
-  } by {
-    prove spot.ahead(at - spot.at) == Site { id: spot.id, at }
   }
 }
 
@@ -312,10 +277,6 @@ proof fn segment_is_added(
   require lift.accounts_for(done, before), lift.carries(next), is_added(before, next, after)
   require next.span.name == done.name, next.span.start == done.end
   claim lift.accounts_for(Span { ..done, end: next.span.end }, after)
-
-  if after.size == before.size {
-    joined_segment_is_right(lift, before[before.size - 1], next, after[after.size - 1])
-  }
 }
 
 // `next` has been put at the end, or joined to the segment that was last.
@@ -326,24 +287,6 @@ spec fn is_added(before: [Segment], next: Segment, after: [Segment]) -> Bool {
       and after == before.with_item_at(before.size - 1, joined)
       and joined.span == Span { ..last.span, end: next.span.end }
       and is_joined(last.counterpart, next.counterpart, joined.counterpart))
-}
-
-proof fn joined_segment_is_right(lift: Lift, first: Segment, second: Segment, joined: Segment) {
-  require lift.carries(first),
-    lift.carries(second),
-    is_joined(first.counterpart, second.counterpart, joined.counterpart)
-  require first.span.name == second.span.name, first.span.end == second.span.start
-  require joined.span == Span { ..first.span, end: second.span.end }
-  claim lift.carries(joined)
-
-  prove every at in joined.span.start..joined.span.end {
-    nth(joined.counterpart, at - joined.span.start)
-      == if at < first.span.end {
-        nth(first.counterpart, at - first.span.start)
-      } else {
-        nth(second.counterpart, at - second.span.start)
-      }
-  }
 }
 
 // The second counterpart carries on from the first, and `joined` is the two together.

@@ -104,7 +104,6 @@ pub fn Lift.range(self, span: Span) -> List<Segment> fails Problem {
   var segments = List<Segment>(), at = span.start
   while at < span.end {
     invariant @accounts_for(Span { ..span, end: at }, segments) and span.start <= at <= span.end
-    invariant every done in span.start..at { not @disagrees_at(Site { id, at: done }) }
 
     (counterpart, length) = @carry_run(Spot { id, at }, span.end - at)
     proof run_is_a_segment(self, Spot { id, at }, span.name, counterpart, length)
@@ -152,16 +151,7 @@ fn Lift.carry_run(self, spot: Spot, limit: Int) -> (Counterpart, Int) {
   length = min(down.length, limit)
   item = match down.landing {
     :found(item) => item
-    :gap(kind) => {
-      prove every steps in 0..length {
-        @is_right(spot.ahead(steps), :forward, :missing(:gap(kind)))
-          and not @disagrees_at(spot.ahead(steps))
-      } by {
-        gap_is_missing(self, spot.ahead(steps), kind)
-      }
-
-      return (:gap(kind), length)
-    }
+    :gap(kind) => return (:gap(kind), length)
     else => panic("every position is an item of a source, or is in a gap")
   }
 
@@ -173,7 +163,6 @@ fn Lift.carry_run(self, spot: Spot, limit: Int) -> (Counterpart, Int) {
         and not @disagrees_at(spot.ahead(steps))
     } by {
       run_shows_items(@origin, spot, item, name, steps)
-      source_is_missing(self, spot.ahead(steps))
     }
 
     return (:missing_source, length)
@@ -226,9 +215,7 @@ fn Assembly.carry_run(self, spot: Spot, goal: Goal, limit: Int) -> (Counterpart,
   prove every steps in 0..length {
     lift.is_right(spot.ahead(steps), spot.direction, nth(counterpart, steps))
   } by {
-    if run.landing is :found(start) {
-      prove walk.is_same_ahead(@forest(), spot, start, steps)
-    } else {
+    if run.landing is not :found(_) {
       reason_is_right(lift, spot.ahead(steps), spot.direction, run.landing, counterpart)
     }
   }

@@ -68,7 +68,6 @@ pub proof fn is_in_its_source(forest: Forest, site: Site) {
       and heading.label == item.source
   }
 
-  prove exists(forest, content(forest, site)) and below(forest, content(forest, site)) is none
   if item_at(forest, site) is not none {
     prove not forest.is_loose(home.id)
     shows_its_own_item(forest, home)

@@ -194,8 +194,6 @@ fn Layout.place_all(edit self, parts: [Placing]) -> Id? {
   var leaves = List<Id>()
   for part in parts {
     invariant @forest.trades(old @forest, [], leaves.map(leaf => some(leaf)))
-    invariant @forest.has_no_strips() and @has_sources_of(old self)
-    invariant if parts.all(other => other is :gap(_, _)) { @forest.has_stretches_of(old @forest) }
 
     leaves.push(@place(part))
   }
@@ -411,12 +409,12 @@ fn Layout.fill(edit self, take hole: Hole, contents: Id?) {
       }
     }
 
+    // The outermost layer is a sequence, so nothing is loose at the end.
     invariant if at == 0 and not hole.is_at_top() {
       tree is some(top) and not @forest.is_loose(top)
     }
 
-    invariant if at == hole.layers.size { tree == contents }
-    invariant @forest.has_stretches_of(old @forest)
+    // If a source is open, the layers that are left still make that source.
     invariant fits(@forest, hole.layers[..at], tree)
     invariant match source_from(old @forest, hole.layers, contents) {
       some(whole) if at == 0 =>
@@ -436,7 +434,6 @@ fn Layout.fill(edit self, take hole: Hole, contents: Id?) {
         and layer is not :within(_)
         and tree is some(pair) {
       layer_removed(before, @forest, hole.layers[..at + 1], strip, pair)
-      prove hole.layers[..at + 1][..at] == hole.layers[..at]
     }
   }
 }

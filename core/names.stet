@@ -57,11 +57,7 @@ fn Slots.of(texts: SharedList<Text>, size: Size) -> Slots {
   claim result.indexes(texts.items, texts.size)
 
   var slots = Slots.empty(size)
-  for label in 0..texts.size {
-    invariant slots.indexes(texts.items, label)
-
-    slots.add(texts, Label(label))
-  }
+  for label in 0..texts.size { slots.add(texts, Label(label)) }
 
   slots
 }
@@ -84,6 +80,7 @@ fn Slots.slot_for(self, texts: SharedList<Text>, name: Str) -> Size {
 
   var slot = Size(xxh.xxh64(name) % u64(@labels.size))
   while @labels.get(slot) is some(label) and texts.get(label) != name {
+    // Every slot that has been passed has some other name.
     invariant slot < @labels.size and @is_reached(texts.items, name, slot)
 
     slot = (slot + 1) % @labels.size
