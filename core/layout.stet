@@ -177,6 +177,10 @@ fn Layout.unwrap(edit self, sequence: Id) -> (Cover, Id) {
     and @source(result.0.label) is none
   claim @has_other_sources_of(old self, result.0.label) and @forest.can_wrap(result.0, result.1)
   claim @forest.has_stretches_of(old @forest)
+  claim @forest.has_freed(old @forest, sequence, result.1, result.1)
+  claim every id: Id {
+    id == sequence or @forest.heading(id) == (old @forest).heading(id)
+  }
 
   (cover, body) = @forest.unwrap(sequence)
   @sequences.set(cover.label, none)
@@ -262,21 +266,17 @@ fn Layout.release(edit self, tree: Id?) {
 // are loops, since scaffolds can be nested to any depth.
 fn Layout.open(edit self, id: Id) -> Hole {
   proved require @forest.has_no_strips()
-  claim result.is_closed()
+  claim result.is_closed() and result.accounts_for(@forest, old @forest, id)
+  claim result.restores(self, old self, id)
+  claim result.is_at_top() == ((old @forest).parent(id) is none)
+  claim @forest.has_stretches_of(old @forest) and @forest.heading(id) == (old @forest).heading(id)
   claim if result.is_at_top() {
     identical(self, old self) and @forest.heading(id) is not none
+  } else {
+    @forest.strip(id) == (old @forest).extent(id)
   }
 
-  claim @forest.has_stretches_of(old @forest)
-
-  claim result.is_at_top() == ((old @forest).parent(id) is none)
-    and @forest.heading(id) == (old @forest).heading(id)
-
-  claim if not result.is_at_top() { @forest.strip(id) == (old @forest).extent(id) }
-  claim result.restores(self, old self, id)
-  claim result.accounts_for(@forest, old @forest, id)
-
-  var path: List<Id> = [id], layers = List<Layer>()
+  var path: List<Id> = [id], hole = Hole { layers: [] }
   while @forest.node(path[path.size - 1]).parent is some(parent) { path.push(parent) }
   if @forest.node(path[path.size - 1]).shape is not :sequence(_, _) {
     panic("a sequence holds what's opened")
@@ -284,35 +284,62 @@ fn Layout.open(edit self, id: Id) -> Hole {
 
   for at in reverse 1..path.size {
     invariant every step in 1..at { @forest.parent(path[step - 1]) == path[step] }
-    invariant Hole { layers }.accounts_for(@forest, old @forest, path[at - 1])
-    invariant Hole { layers }.is_closed()
-      and if layers.is_empty() { identical(@forest, old @forest) and at == path.size }
+    invariant hole.is_closed() and hole.accounts_for(@forest, old @forest, path[at - 1])
+    invariant hole.restores(self, old self, path[at - 1])
+    invariant @forest.has_stretches_of(old @forest)
     invariant @forest.extent(id) == (old @forest).extent(id)
       and @forest.heading(id) == (old @forest).heading(id)
-    invariant layers.is_empty() or @forest.strip(path[at - 1]) == @forest.extent(path[at - 1])
-    invariant @forest.has_stretches_of(old @forest)
-    invariant Hole { layers }.restores(self, old self, path[at - 1])
-
-    if @forest.node(path[at]).shape is :pair(_, _) {
-      spec before = @forest
-      (left, right) = @forest.unlink(path[at])
-      layer: Layer = if left == path[at - 1] { :before(right) } else { :after(left) }
-      proof if before.strip(path[at]) is not none {
-        layer_added(before, @forest, layers, path[at], layer, path[at - 1])
-      }
-
-      layers.push(layer)
-      prove Hole { layers }.restores(self, old self, path[at - 1])
+    invariant if hole.is_at_top() {
+      identical(self, old self) and at == path.size
     } else {
-      (cover, body) = @unwrap(path[at])
-      prove body == path[at - 1]
-      proof source_opened(@forest, layers, cover, body)
-      layers.push(:within(cover))
-      prove Hole { layers }.restores(self, old self, path[at - 1])
+      @forest.strip(path[at - 1]) == @forest.extent(path[at - 1])
+    }
+
+    @peel(edit hole, path[at], path[at - 1], proof_only(old self))
+  }
+
+  hole
+}
+
+// Takes a root apart, and adds all of it to the hole but for one child. `first` is the layout as it
+// was before the hole was begun.
+fn Layout.peel(edit self, edit hole: Hole, root: Id, child: Id, first: ProofOnly<Layout>) {
+  proved require @forest.parent(child) == root
+  proved require hole.is_closed() and hole.accounts_for(@forest, first.forest, root)
+  proved require hole.restores(self, first, root)
+  proved require if hole.is_at_top() {
+    @forest.heading(root) is not none
+  } else {
+    @forest.strip(root) == @forest.extent(root)
+  }
+
+  claim not hole.is_at_top()
+    and hole.is_closed()
+    and hole.accounts_for(@forest, first.forest, child)
+  claim hole.restores(self, first, child)
+  claim @forest.has_stretches_of(old @forest) and @forest.strip(child) == @forest.extent(child)
+  claim (old @forest).parent(root) is none
+  claim every id: Id {
+    if id != root {
+      @forest.extent(id) == (old @forest).extent(id)
+        and @forest.heading(id) == (old @forest).heading(id)
+        and ((old @forest).parent(id) == root or @forest.parent(id) == (old @forest).parent(id))
     }
   }
 
-  Hole { layers }
+  if @forest.node(root).shape is :pair(_, _) {
+    (left, right) = @forest.unlink(root)
+    layer: Layer = if left == child { :before(right) } else { :after(left) }
+    proof if (old @forest).strip(root) is not none {
+      layer_added(old @forest, @forest, hole.layers, root, layer, child)
+    }
+
+    hole.layers.push(layer)
+  } else {
+    (cover, _) = @unwrap(root)
+    proof source_opened(@forest, hole.layers, cover, child)
+    hole.layers.push(:within(cover))
+  }
 }
 
 // Takes a sequence out of whatever holds it, and then takes its contents out of it.
@@ -340,12 +367,11 @@ fn Layout.open_range(edit self, label: Label, start: Int, end: Int) -> (Hole, Id
   proved require @forest.has_no_strips()
   claim result.0.is_closed() and not result.0.is_at_top()
   claim result.0.accounts_for(@forest, old @forest, result.1)
+  claim @forest.places_same_items(old @forest)
   claim if start == end { result.1 is none }
   claim if (old self).source(label) is none {
     @forest.has_no_strips() and @has_sources_of(old self)
   }
-
-  claim @forest.places_same_items(old @forest)
 
   claim if (old self).source(label) is not none and start < end {
     @forest.strip_of(result.1) == Extent { source: label, start, end }
@@ -383,6 +409,7 @@ fn Layout.open_range(edit self, label: Label, start: Int, end: Int) -> (Hole, Id
 
 fn Layout.fill(edit self, take hole: Hole, contents: Id?) {
   proved require hole.is_closed() and fits(@forest, hole.layers, contents)
+  claim @forest.has_stretches_of(old @forest) and @forest.has_no_strips()
   claim every id: Id {
     if @forest.is_loose(id) {
       (old @forest).is_loose(id)
@@ -391,9 +418,6 @@ fn Layout.fill(edit self, take hole: Hole, contents: Id?) {
     }
   }
 
-  claim @forest.has_stretches_of(old @forest)
-
-  claim @forest.has_no_strips()
   claim match source_from(old @forest, (old hole).layers, contents) {
     some(whole) => @source(whole.source) == whole and @has_other_sources_of(old self, whole.source)
     none => @has_sources_of(old self)
