@@ -30,6 +30,7 @@
 - Within a revision, a position in a gap is carried between the scaffolds that share that gap.
 - Cutting an estimated gap leaves two estimated gaps.
 - `replace` needs its parts to be free before the call, even if they're in the range that it removes.
+- If an edit has several problems, any one of them may be the one that's given.
 - `move` counts its destination as it was before the move.
 - `join` takes the second scaffold out of any larger one that holds it.
 - `parts` and carried ranges merge neighbors that continue each other.

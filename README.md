@@ -89,25 +89,56 @@ test/large.stet prints the times.
 
 ## What's proved
 
-These hold whatever edits were made, for any call that returns:
+These hold whatever edits were made, for any call that returns. They're proved of the calls that you
+make, with their names, spans and segments.
+
+**Carrying,** by `up`, `down`, `across`, `Lift.range` and `Lift.position`, within a revision or
+between any two (lift_meaning.stet):
+
+- The segments cover the span in order, with no position left out or repeated.
+- Each position that's found is in a sequence of the target, and holds the same item or the same
+  position of a gap. Its direction says whether it faces the same way.
+- A position is found whenever the target has it. Otherwise the reason that's given is true.
+- The call is refused exactly when the span or position doesn't exist, or it has an item whose source
+  is of another length in the other revision.
+
+**The spec's rules** (laws.stet and distance.stet):
 
 - No position of a source appears at two positions of the top scaffolds.
-- Within a revision, a position that's carried to any sequence and back is the same position, facing
-  the same way. It's found whenever the target has it, and a run of positions that's carried together
-  lands on the same items, in order.
-- A position in a gap is never carried to a source, and an item is never carried into a gap.
-- A length or a distance is marked uncertain exactly when it includes a position of an estimated gap.
+- A position that's carried anywhere, even to another revision, and back to its own sequence is the
+  same position, facing the same way.
+- A position in a gap is never carried to a source or to another revision. Every other position goes
+  down to a source.
+- Two positions have a distance exactly when one top scaffold holds both, and it's how far apart they
+  are there. A length or a distance is marked uncertain exactly when it includes a position of an
+  estimated gap.
+
+**Edits** (meaning.stet):
+
+- After `flip`, `move`, `split` or `join`, or `dissolve` of a scaffold that's in a larger one, the top
+  scaffolds hold the same items as before. None is lost, and none is gained. This doesn't say which
+  scaffold has each item, or where.
+- No edit removes or resizes a source.
 - An edit that's refused changes nothing.
 
-The first four are about the trees that hold the sequences (core/laws.stet and core/walk.stet).
-Finding a sequence by its name, and turning the answers into spans and segments, are only tested.
+## What's checked at run time
+
+Each step that changes a tree checks its preconditions, such as that no sequence has the new one's
+name, and that what's being cut is still in a sequence. The proofs about edits rely on those checks.
+So if a bug let a bad edit through, such as a move of a range into itself, the call would panic and
+not lose items.
 
 ## What's only tested
 
-- That each edit makes the arrangement that you asked for, and is refused only when it should be.
-- Carrying across revisions, which is two of the proved steps with a lookup by name between them.
-- Features, and the reason that's given for a missing counterpart.
+- That each edit makes the arrangement that you asked for, which includes just which items `insert`,
+  `remove`, `replace` and `add_scaffold` place or free, and what happens to gaps.
+- That an edit is refused only when it should be, and which problem a refused call gives.
+- That each segment is as long as it can be.
+- Features: whether one is whole, broken or lost, and its fragments.
+- The calls that describe what's there, such as `parts`, `placement` and `level`.
 - That later edits leave a kept revision alone.
-- That calls end without a panic. The preconditions of the trees' own edits are checked at run time.
+- That calls end, and don't panic.
 
 The tests compare random histories with a model that spells out every position (tests/model.tests).
+The model also says which problems are true of an edit, and what each feature should become. Some
+histories are scaled up until their scaffolds reach the longest that an Int can count.
