@@ -116,17 +116,17 @@ between any two (lift_meaning.stet):
 **Edits** (meaning.stet):
 
 - After `flip`, `move`, `split` or `join`, or `dissolve` of a scaffold that's in a larger one, the top
-  scaffolds hold the same items as before. None is lost, and none is gained. This doesn't say which
-  scaffold has each item, or where.
+  scaffolds hold the same items as before. None is lost, and none is gained. Which scaffold has each
+  item, and where, is only tested.
 - No edit removes or resizes a source.
 - An edit that's refused changes nothing.
 
 ## What's checked at run time
 
-Each step that changes a tree checks its preconditions, such as that no sequence has the new one's
-name, and that what's being cut is still in a sequence. The proofs about edits rely on those checks.
-So if a bug let a bad edit through, such as a move of a range into itself, the call would panic and
-not lose items.
+The steps that change a tree check most of their preconditions on every call, such as that no
+sequence has a new one's name, and that what's being cut is still in a sequence. The proofs about
+edits rely on those checks. So if a bug let a bad edit through, such as a move of a range into
+itself, they leave open that the call panics, but not that it returns with items lost.
 
 ## What's only tested
 
