@@ -15,7 +15,6 @@ proof fn placed_means_shown(assembly: Assembly, position: Position) {
         and assembly.site(position.name, position.at) is some(site) {
       walk.shows_its_own_item(forest, site)
       walk.twin_is_in_a_scaffold(forest, site)
-      prove if assembly.places(position) { forest.is_placed(item) }
     }
 
     prove every id: Id {

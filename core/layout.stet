@@ -284,9 +284,9 @@ fn Layout.open(edit self, id: Id) -> Hole {
 
   for at in reverse 1..path.size {
     invariant every step in 1..at { @forest.parent(path[step - 1]) == path[step] }
-    invariant hole.is_closed() and hole.accounts_for(@forest, old @forest, path[at - 1])
+
+    // Filling the hole with what's left would bring back every source.
     invariant hole.restores(self, old self, path[at - 1])
-    invariant @forest.has_stretches_of(old @forest)
     invariant @forest.extent(id) == (old @forest).extent(id)
       and @forest.heading(id) == (old @forest).heading(id)
     invariant if hole.is_at_top() {
