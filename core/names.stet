@@ -5,16 +5,28 @@ import ./shared_list { SharedList }
 
 pub type Label = u32
 
-// Labels count up from 0, and a name keeps its label for good. At least half of the slots are
-// empty, so a search always ends.
-pub type Names { texts: SharedList<Text>, slots: Slots }
+// Labels count up from 0, and a name keeps its label for good.
+pub type Names {
+  texts: SharedList<Text>,
+  slots: Slots,
+  // The slots that will take over, and how many labels they have so far. They're filled a little
+  // with each name, since every branch of a revision would have to repeat a whole rebuild.
+  larger: Slots,
+  copied: Size,
+}
   claim are_distinct(@texts.items)
   claim @slots.indexes(@texts.items, @texts.size)
+  claim @larger.indexes(@texts.items, @copied)
+  claim @larger.labels.size == 2 * @slots.labels.size
+  // At least half of the slots stay empty until the larger ones catch up, so a search always ends.
+  claim 2 * (@texts.size + max(@texts.size - @copied, 1)) <= @slots.labels.size
 
 // `places` says which slot has each label.
 type Slots { labels: SharedList<Label?>, places: ProofOnly<List<Size>> }
 
-pub fn Names.new() -> Names { Names { texts: SharedList.new(), slots: Slots.empty(16) } }
+pub fn Names.new() -> Names {
+  Names { texts: SharedList.new(), slots: Slots.empty(2), larger: Slots.empty(4), copied: 0 }
+}
 
 pub fn Names.size(self) -> Size { @texts.size }
 
@@ -44,22 +56,24 @@ pub fn Names.add(edit self, name: Str) -> Label {
   label = Label(@texts.size)
   @texts.push(name)
   @slots.add(@texts, label)
-  if @texts.size * 2 > @slots.labels.size { @slots = Slots.of(@texts, @slots.labels.size * 2) }
+
+  // At two labels for each new one, the larger slots catch up just as the names have doubled.
+  for _ in 0..min(2, @texts.size - @copied) {
+    @larger.add(@texts, Label(@copied))
+    @copied += 1
+  }
+
+  if @copied == @texts.size {
+    next = Slots.empty(@larger.labels.size * 2)
+    @slots = replace(edit @larger, next)
+    @copied = 0
+  }
+
   label
 }
 
 fn Slots.empty(size: Size) -> Slots {
   Slots { labels: SharedList.filled(size, none), places: proof_only([]) }
-}
-
-fn Slots.of(texts: SharedList<Text>, size: Size) -> Slots {
-  proved require are_distinct(texts.items)
-  claim result.indexes(texts.items, texts.size)
-
-  var slots = Slots.empty(size)
-  for label in 0..texts.size { slots.add(texts, Label(label)) }
-
-  slots
 }
 
 fn Slots.add(edit self, texts: SharedList<Text>, label: Label) {
