@@ -35,7 +35,7 @@ test "every revision has the model's sequences" (seed: u32) {
     expect assembly.scaffolds().sorted() == model.scaffolds.keys().sorted()
     for name, cells in model.scaffolds {
       expect cells_of(assembly.parts(name)) == cells
-      expect assembly.placement(name)?.span.name == model.parent(name)
+      expect assembly.placement(name) == model.placement(name)
     }
 
     for name in model.names() {

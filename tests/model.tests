@@ -1,6 +1,6 @@
 // A slow, plain assembly to compare the package with. It spells out every position, and calls none
 // of the package's functions.
-import scaffolds { Counterpart, Direction, GapKind, Part, Span, Target }
+import scaffolds { Counterpart, Direction, GapKind, Part, Placement, Span, Target }
 
 pub type Cell = item(Text, Int, Direction) | gap(GapKind) | scaffold(Text, Direction)
 
@@ -70,6 +70,21 @@ pub fn Model.parent(self, name: Str) -> Text? {
   }
 
   none
+}
+
+pub fn Model.placement(self, name: Str) -> Placement? {
+  outer = try @parent(name)
+  var start = 0
+  for cell in @cells(outer) {
+    end = start + @width(cell)
+    if cell is :scaffold(inner, direction) and inner == name {
+      return Placement { span: Span { name: outer, start, end }, direction }
+    }
+
+    start = end
+  }
+
+  panic("a scaffold is in its parent")
 }
 
 // Whether `inner` is `outer`, or is somewhere inside it.
