@@ -1,3 +1,5 @@
+import ./tests/histories { history }
+
 test "edits that undo each other need no more memory" {
   var assembly = Assembly.new(), capacities = List<Size>()
   assembly.add_source("a", 100)
@@ -15,6 +17,16 @@ test "edits that undo each other need no more memory" {
   }
 
   expect capacities[19] == capacities[1]
+}
+
+test "every edit leaves the trees balanced" (seed: u32) {
+  for twins in history(seed, 80) {
+    forest = twins.assembly.layout.forest
+    for id in 0..forest.capacity() {
+      :pair(left, right) = forest.node(Id(id)).shape else continue
+      expect (Int(forest.node(left).height) - Int(forest.node(right).height)).abs() <= 1
+    }
+  }
 }
 
 test "a problem says what's wrong in words" {
