@@ -98,7 +98,14 @@ pub fn Assembly.whole(self, name: Str) -> Span fails Problem {
 }
 
 // A source is at level 0, and a scaffold is one level above the highest thing in it.
-pub fn Assembly.level(self, name: Str) -> Int fails Problem { walk.level_of(@node_named(name)) }
+pub fn Assembly.level(self, name: Str) -> Int fails Problem {
+  claim succeeds == (@id_named(name) is not none)
+  claim if succeeds {
+    @id_named(name) is some(id) and walk.is_wanted(@forest(), id, :level(result))
+  }
+
+  walk.level_of(@node_named(name))
+}
 
 fn Assembly.find(self, name: Str) -> Label? {
   label = try @names.find(name)

@@ -267,6 +267,7 @@ pub spec fn is_sound(nodes: [Node], id: Int) -> Bool {
   if node.shape is :vacant(_) { return node.parent is none and node.length == 0 }
   node.length >= 1 and match node.shape {
     :stretch(twin) => node.in_source
+      and node.depth == 0
       and node.estimated == 0
       and if twin is some(piece) {
         piece < nodes.size and nodes[piece].shape is :piece(back) and back == id
@@ -274,12 +275,14 @@ pub spec fn is_sound(nodes: [Node], id: Int) -> Bool {
         true
       }
     :piece(stretch) => not node.in_source
+      and node.depth == 0
       and node.estimated == 0
       and stretch < nodes.size
       and nodes[stretch].length == node.length
       and nodes[stretch].shape is :stretch(some(back))
       and back == id
     :gap(kind) => not node.in_source
+      and node.depth == 0
       and node.estimated == if kind is :estimated { node.length } else { 0 }
     :pair(left, right) => left != right
       and is_child(nodes, left, id)
