@@ -7,6 +7,9 @@
   sources, but whole scaffolds. To place a part, split the scaffold first.
 - **Can a gap be estimated at zero or less, for pieces that may overlap?** Taken as no. Such a gap
   would have no position, so a distance could cross it without being marked. It's refused.
+- **Should taking something out of a scaffold leave a gap?** Taken as no. After `remove`, `move`, or
+  a `join` that takes a scaffold out of a larger one, what was on either side touches. So the
+  distance between those two is exact, even if what was taken out had an estimated gap.
 
 ## Rules that must always hold
 1. No position of a source is placed twice in a revision.

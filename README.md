@@ -81,9 +81,17 @@ the position to `split` first.
 
 An edit, a distance or a position takes time that grows with the logarithm of the number of parts,
 for each level that it passes through. Carrying a range, and placing or freeing parts, take that for
-each part. Revisions share their memory. A name that's no longer used is never freed.
+each part. Revisions share their memory, and these costs hold for each branch too.
 
-With 3 billion positions in a million pieces, building took 2.5 s and about 550 MB. Then an edit took
+- **A cut stays, even after its edit is undone.** `parts` lists the two sides as one, but they still
+  cost as two. After 100,000 flips at random positions were each flipped back, carrying the one
+  piece took 0.3 s. To try an edit, make it on a `revision()`, and drop that.
+- **Nesting each join in a new scaffold makes whole ranges quadratic,** since each part passes
+  through every level above it. At 8,000 levels, carrying the top scaffold down took 2 s. `join`
+  adds no level.
+- **A name that's no longer used is never freed,** and takes about 100 bytes. It can be used again.
+
+With 3 billion positions in a million pieces, building took 3 s and about 600 MB. Then an edit took
 about 40 µs, carrying a position about 6 µs, and keeping a revision after each edit about 45 KB.
 test/large.stet prints the times.
 
@@ -98,6 +106,7 @@ between any two (lift_meaning.stet):
 - The segments cover the span in order, with no position left out or repeated.
 - Each position that's found is in a sequence of the target, and holds the same item or the same
   position of a gap. Its direction says whether it faces the same way.
+- `:level(n)` means the sequences for which `level` gives n.
 - A position is found whenever the target has it. Otherwise the reason that's given is true.
 - The call is refused exactly when the span or position doesn't exist, or it has an item whose source
   is of another length in the other revision.
@@ -111,7 +120,8 @@ between any two (lift_meaning.stet):
   down to a source.
 - Two positions have a distance exactly when one top scaffold holds both, and it's how far apart they
   are there. A length or a distance is marked uncertain exactly when it includes a position of an
-  estimated gap.
+  estimated gap. That edits keep each gap where you put it, and of the kind that you gave it, is only
+  tested.
 
 **Edits** (meaning.stet):
 
@@ -135,8 +145,10 @@ itself, they leave open that the call panics, but not that it returns with items
 - That an edit is refused only when it should be, and which problem a refused call gives.
 - That each segment is as long as it can be.
 - Features: whether one is whole, broken or lost, and its fragments.
-- The calls that describe what's there, such as `parts`, `placement` and `level`.
+- The calls that describe what's there, such as `parts` and `placement`.
 - That later edits leave a kept revision alone.
+- That the trees stay balanced, and that the memory for an edit grows only with the logarithm of the
+  number of parts.
 - That calls end, and don't panic.
 
 The tests compare random histories with a model that spells out every position (tests/model.tests).

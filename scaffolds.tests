@@ -1,6 +1,6 @@
 import ./tests/histories { history }
 
-test "edits that undo each other need no more memory" {
+test "making and undoing the same edits again needs no more memory" {
   var assembly = Assembly.new(), capacities = List<Size>()
   assembly.add_source("a", 100)
   for _ in 0..20 {
