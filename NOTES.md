@@ -1,15 +1,11 @@
 # Notes
 
 ## Open questions about the spec
-- **Does a gap have a counterpart in another revision?** Taken as no. A gap holds no items, so
-  nothing says which gap of the other revision it would be.
-- **Can part of a scaffold be placed in a larger one?** Taken as no. The spec places "parts of"
-  sources, but whole scaffolds. To place a part, split the scaffold first.
-- **Can a gap be estimated at zero or less, for pieces that may overlap?** Taken as no. Such a gap
-  would have no position, so a distance could cross it without being marked. It's refused.
-- **Should taking something out of a scaffold leave a gap?** Taken as no. After `remove`, `move`, or
-  a `join` that takes a scaffold out of a larger one, what was on either side touches. So the
-  distance between those two is exact, even if what was taken out had an estimated gap.
+- **Is `##source a 10`, with spaces in place of tabs, a declaration?** Taken as no. Only a line whose
+  first column is exactly `##source` or `##known-gap` is one of ours, and any other is a comment. So
+  a mark that's written with spaces leaves its gap estimated.
+- **Should reading refuse what writing would?** Taken as no. A source, type or evidence that begins
+  with # or has a carriage return inside it is read, and then the assembly can't be written.
 
 ## Rules that must always hold
 1. No position of a source is placed twice in a revision.
@@ -21,23 +17,47 @@
 6. Breaking, flipping, joining and reordering never lose an item, and an edit that's refused
    changes nothing.
 7. A revision that I've kept never changes, whatever I edit afterward.
+8. Layered AGP text, read into an empty assembly, gives the same sources, scaffolds and parts, and is
+   written again as the same text. Flat text gives the same top scaffolds, position for position.
+9. A gap that was estimated is never read back as known.
+10. No text, however wrong, crashes the program or places a position twice, and a text that's refused
+    changes nothing.
 
 ## Other rules
 - A source, a piece, a gap and a scaffold each have at least one position. To get rid of a whole
   scaffold, dissolve it. A scaffold may begin or end with a gap.
+- A scaffold is placed only whole. To place a part, split the scaffold first.
+- A gap has no counterpart in another revision.
+- Taking something out leaves no gap. After `remove`, `move`, or a `join` that takes a scaffold out of
+  a larger one, what was on either side touches, so the distance between those two is exact.
 - A source can't be removed or resized. Revisions match sources by name, and carrying an item fails
   if they disagree on its source's length.
 - A source is at level 0, and a scaffold is one above the highest thing in it, so an edit can change
   its level. `:level(n)` means exactly that level: a piece that's placed straight in a scaffold of
   level 2 has no counterpart at level 1.
 - Within a revision, a position in a gap is carried between the scaffolds that share that gap.
-- Cutting an estimated gap leaves two estimated gaps.
+- A gap has a description: its letter, type, linkage and evidence. The default is N, scaffold, yes,
+  unspecified. A known gap can't be U. Carrying and measuring ignore descriptions.
+- A gap keeps its kind and its description through every edit, and on both halves of a cut.
 - `replace` needs its parts to be free before the call, even if they're in the range that it removes.
 - If an edit has several problems, any one of them may be the one that's given.
 - `move` counts its destination as it was before the move.
 - `join` takes the second scaffold out of any larger one that holds it.
-- `parts` and carried ranges merge neighbors that continue each other.
+- `parts` and carried ranges merge neighbors that continue each other. Two gaps are one part only if
+  their kinds and descriptions agree, and one segment if their kinds do.
 - A distance is measured along the top scaffold, even between two positions of one source, so there's
   none for an item that isn't placed. A distance with either end in an estimated gap is uncertain.
 - A feature stays whole if a gap inside it is resized or closed. It's broken if it gains a new gap or
   any item, loses an item, has its parts rearranged, or has an end with no counterpart.
+
+## Other rules of AGP text
+- Reading adds the text's sources and then its objects, each in the text's order. A name that the
+  assembly has used before keeps its old place in the lists.
+- An object can't have the name of a source, or of a scaffold that the assembly already has.
+- A number is decimal digits with no sign, and has to fit in an Int.
+- A `##source` or `##known-gap` line has exactly its own columns, and may be anywhere in the text,
+  even among an object's lines. A mark may be repeated.
+- A line of only spaces and tabs is blank. A byte order mark at the start of the text is ignored, and
+  so is the version line, whatever it says.
+- A gap's type and evidence may be any words, and a U gap may have any length.
+- If a text has several faults, any one of them may be the one that's given.
