@@ -65,7 +65,7 @@ fn Assembly.has_items(self, span: Span) -> Bool {
   var at = span.start
   while at < span.end {
     leaf = walk.descend(@layout.forest, Spot { id, at })
-    if @node(leaf.id).shape is not :gap(_) { return true }
+    if @node(leaf.id).shape is not :gap(_, _) { return true }
     at += walk.length_ahead(@layout.forest, leaf)
   }
 

@@ -2,7 +2,15 @@
 part of scaffolds
 
 // What goes between two scaffolds that are joined.
-pub type Joint = touching | gap(Int, GapKind)
+pub type Joint = touching | gap(Int, GapKind) | described_gap(Int, GapKind, GapDescription)
+
+fn Joint.parts(self) -> List<Part> {
+  match self {
+    :touching => []
+    :gap(length, kind) => [:gap(length, kind)]
+    :described_gap(length, kind, description) => [:described_gap(length, kind, description)]
+  }
+}
 
 // Breaks a scaffold before a position. The rest becomes a new scaffold. If the scaffold is placed
 // in a larger one, both halves stay there, so no position of the larger one changes.
@@ -28,7 +36,7 @@ pub fn Assembly.join(edit self, first: Str, joint: Joint, second: Str) fails Pro
 
   taken_length = @layout.node_of(taken).length
   if @placement(second) is some(placement) { @check_leaves_some(placement.span) }
-  between = @check_parts(if joint is :gap(length, kind) { [:gap(length, kind)] } else { [] })
+  between = @check_parts(joint.parts())
   top = @top_of(kept)
   total = add_lengths(@node(top).length, between.length)
   if top != @top_of(taken) { _ = add_lengths(total, taken_length) }

@@ -35,18 +35,33 @@ pub fn Assembly.placement(self, name: Str) -> Placement? fails Problem {
 // Describes the part that begins at a spot.
 fn Assembly.part_from(self, spot: Spot) -> Part {
   node = @node(spot.id)
-  if node.shape is :sequence(_, _) { return :scaffold(@name_of(spot.id), spot.direction) }
-  match walk.carry(@layout.forest, spot, :level(0)).landing {
-    :found(item) => :piece(@span_from(item, node.length), item.direction)
-    :gap(kind) => :gap(node.length, kind)
-    else => panic("a scaffold's leaves are pieces and gaps")
+  match node.shape {
+    :sequence(_, _) => :scaffold(@name_of(spot.id), spot.direction)
+    :piece(stretch) => {
+      item = walk.climb(@layout.forest, Spot { ..spot, id: stretch }, :nearest) else {
+        panic("every stretch is in a source")
+      }
+
+      :piece(@span_from(item, node.length), item.direction)
+    }
+    :gap(kind, note) => gap_part(node.length, kind, @layout.descriptions.get(note))
+    else => panic("a scaffold's parts are pieces, gaps and scaffolds")
   }
+}
+
+const default_description = GapDescription {}
+
+fn gap_part(length: Int, kind: GapKind, take description: GapDescription) -> Part {
+  if description == default_description { return :gap(length, kind) }
+  :described_gap(length, kind, description)
 }
 
 fn joined_part(first: Part, second: Part) -> Part? {
   match (first, second) {
     (:piece(a, way), :piece(b, other)) if way == other => :piece(try joined_span(a, b, way), way)
     (:gap(a, kind), :gap(b, other)) if kind == other => :gap(a + b, kind)
+    (:described_gap(a, kind, description), :described_gap(b, other, next))
+      if kind == other and description == next => :described_gap(a + b, kind, description)
     else => none
   }
 }
@@ -91,11 +106,15 @@ fn Assembly.check_part(self, part: Part) -> (Placing, Int) {
       if node.parent is not none { fail Problem.already_placed(Span(name, 0, node.length)) }
       (:scaffold(label, direction), node.length)
     }
-    :gap(length, kind) => {
-      if length < 1 { fail Problem.bad_length(length) }
-      (:gap(length, kind), length)
-    }
+    :gap(length, kind) => (check_gap(length, kind, default_description), length)
+    :described_gap(length, kind, description) => (check_gap(length, kind, description), length)
   }
+}
+
+fn check_gap(length: Int, kind: GapKind, description: GapDescription) -> Placing {
+  if length < 1 { fail Problem.bad_length(length) }
+  if kind is :known and description.letter is :u { fail Problem.known_gap_is_u }
+  :gap(length, kind, description)
 }
 
 fn Assembly.check_unplaced(self, source: Label, span: Span) {
@@ -118,7 +137,7 @@ fn Assembly.check_no_overlap(self, placings: [Placing]) {
     match placing {
       :piece(source, start, end, _) => wanted.push((source, start, end))
       :scaffold(label, _) => wanted.push((label, 0, @layout.node_of(label).length))
-      :gap(_, _) => {}
+      :gap(_, _, _) => {}
     }
   }
 

@@ -11,6 +11,8 @@ pub type Problem =
   | no_such_position(Position)
   // A source, a piece or a gap would have fewer than one position.
   | bad_length(Int)
+  // The letter U says that a gap's size is unknown.
+  | known_gap_is_u
   // These positions of a source, or this whole scaffold, would be placed twice.
   | already_placed(Span)
   | would_be_empty(Text)
@@ -34,6 +36,7 @@ Problem is Shown {
       :out_of_range(span) => "{span} isn't a range of {span.name}"
       :no_such_position(position) => "{position.name} has no position {position.at}"
       :bad_length(length) => "a length has to be at least 1, but this one is {length}"
+      :known_gap_is_u => "a known gap can't have the letter U"
       :already_placed(span) => "{span} is already placed"
       :would_be_empty(name) => "{name} would be left empty"
       :would_contain_itself(name) => "{name} would be put inside itself"

@@ -16,6 +16,8 @@ import ./core/walk { Goal, Site, Spot }
 
 pub type Direction = terms.Direction
 pub type GapKind = terms.GapKind
+pub type GapLetter = terms.GapLetter
+pub type GapDescription = terms.GapDescription
 
 // A range of a source or a scaffold.
 pub data Span { name: Text, start: Int, end: Int }
@@ -41,8 +43,10 @@ pub type Part =
   | piece(Span, Direction)
   // The whole of a smaller scaffold. Later edits to that one show in the larger one.
   | scaffold(Text, Direction)
-  // A number of positions that hold no items.
+  // A number of positions that hold no items, with the default description, `GapDescription {}`.
   | gap(Int, GapKind)
+  // A gap with a description of its own. If that's the default, it's listed as a `:gap`.
+  | described_gap(Int, GapKind, GapDescription)
 
 // One revision: the sources, and how they're placed in scaffolds. The two share one set of names.
 pub type Assembly { names: Names, layout: Layout }

@@ -1,6 +1,8 @@
+import ./notes { note }
+
 // Takes a tree of gaps apart, checking its balance, and returns their lengths in order.
 fn lengths_in(edit forest: Forest, tree: Id) -> List<Int> {
-  if forest.node(tree).shape is :gap(_) { return [forest.node(tree).length] }
+  if forest.node(tree).shape is :gap(_, _) { return [forest.node(tree).length] }
   (left, right) = forest.unlink(tree)
   expect (height(forest, left) - height(forest, right)).abs() <= 1
   lengths_in(edit forest, left) + lengths_in(edit forest, right)
@@ -12,7 +14,7 @@ test "trees of any sizes are joined in order, and stay balanced" (additions: Lis
   var forest = Forest.new(), tree: Id? = none, model = List<Int>()
   for addition in additions {
     lengths = List.filled_by(addition.leaves, n => model.size + n + 1)
-    leaves = lengths.map(length => forest.add_gap(length, :known))
+    leaves = lengths.map(length => forest.add_gap(length, :known, note))
     added = concat_all(edit forest, leaves)
     if addition.at_front {
       tree = concat_optional(edit forest, added, tree)

@@ -9,6 +9,7 @@
 // larger edits out of them.
 part changes
 
+import ./descriptions { Note }
 import ./names { Label }
 import ./shared_list { SharedList }
 import ./terms { Direction, GapKind }
@@ -20,7 +21,7 @@ pub type Shape =
   | stretch(Id?)
   // Part of a scaffold, with the stretch that it places.
   | piece(Id)
-  | gap(GapKind)
+  | gap(GapKind, Note)
   | pair(Id, Id)
   // A whole source or scaffold, with the root of its contents.
   | sequence(Label, Id)
@@ -85,7 +86,7 @@ pub fn Forest.add_stretch(edit self, length: Int, origin: ProofOnly<Item>) -> Id
   @slots.store(Node { shape: :stretch(none), length, in_source: true, origin })
 }
 
-pub fn Forest.add_gap(edit self, length: Int, kind: GapKind) -> Id {
+pub fn Forest.add_gap(edit self, length: Int, kind: GapKind, note: Note) -> Id {
   require length >= 1
   claim @has_headings_of(old self)
   claim @trades(old self, [], [result])
@@ -93,7 +94,7 @@ pub fn Forest.add_gap(edit self, length: Int, kind: GapKind) -> Id {
   claim @has_stretches_of(old self)
 
   @slots.store(Node {
-    shape: :gap(kind),
+    shape: :gap(kind, note),
     length,
     estimated: if kind is :estimated { length } else { 0 },
   })
@@ -114,7 +115,7 @@ pub fn Forest.add_piece(edit self, stretch: Id) -> Id {
 
 // Drops a gap, a stretch that isn't placed, or a piece, whose stretch is then no longer placed.
 pub fn Forest.drop_leaf(edit self, leaf: Id) {
-  require @is_root(leaf) and @node(leaf).shape is :gap(_) | :stretch(none) | :piece(_)
+  require @is_root(leaf) and @node(leaf).shape is :gap(_, _) | :stretch(none) | :piece(_)
   claim @has_headings_of(old self)
   claim @trades(old self, [leaf], [])
   claim match (old self).nodes()[leaf].shape {
@@ -281,7 +282,7 @@ pub spec fn is_sound(nodes: [Node], id: Int) -> Bool {
       and nodes[stretch].length == node.length
       and nodes[stretch].shape is :stretch(some(back))
       and back == id
-    :gap(kind) => not node.in_source
+    :gap(kind, _) => not node.in_source
       and node.depth == 0
       and node.estimated == if kind is :estimated { node.length } else { 0 }
     :pair(left, right) => left != right

@@ -6,14 +6,19 @@
 part holes
 
 import ./balance { concat_all, concat_optional }
+import ./descriptions { Descriptions }
 import ./forest { Cover, Extent, Forest, Id, Item, Node }
 import ./names { Label }
 import ./shared_list { SharedList }
-import ./terms { Direction, GapKind }
+import ./terms { Direction, GapDescription, GapKind }
 
 // A sequence gets a new node whenever it's rebuilt, so anything that outlasts an edit holds a
 // label.
-pub type Layout { pub readonly forest: Forest, sequences: SharedList<Id?> }
+pub type Layout {
+  pub readonly forest: Forest,
+  pub readonly descriptions: Descriptions,
+  sequences: SharedList<Id?>,
+}
   // A label leads to the one sequence that has it.
   claim every label: Label {
     if @sequence_with(label) is some(id) { @forest.heading(id)?.label == label }
@@ -26,7 +31,7 @@ pub type Layout { pub readonly forest: Forest, sequences: SharedList<Id?> }
 pub type Placing =
   | piece(Label, Int, Int, Direction)
   | scaffold(Label, Direction)
-  | gap(Int, GapKind)
+  | gap(Int, GapKind, GapDescription)
 
 // What was taken apart to reach a node, from the top down.
 type Hole { layers: List<Layer> }
@@ -34,7 +39,9 @@ type Layer = after(Id) | before(Id) | within(Cover)
 
 fn Hole.is_at_top(self) -> Bool { @layers.is_empty() }
 
-pub fn Layout.new() -> Layout { Layout { forest: Forest.new(), sequences: SharedList.new() } }
+pub fn Layout.new() -> Layout {
+  Layout { forest: Forest.new(), descriptions: Descriptions.new(), sequences: SharedList.new() }
+}
 
 pub spec fn Layout.sequence_with(self, label: Int) -> Id? { try @sequences.items.get(label) }
 
@@ -131,7 +138,7 @@ pub fn Layout.join(edit self, first: Label, between: [Placing], second: Label) {
   proved require @forest.has_no_strips()
   claim @forest.trades(old @forest, [], [])
   claim @has_sources_of(old self)
-  claim if between.all(part => part is :gap(_, _)) { @forest.places_same_items(old @forest) }
+  claim if between.all(part => part is :gap(_, _, _)) { @forest.places_same_items(old @forest) }
 
   (hole, _, body) = @open_contents(second)
   @fill(hole, none)
@@ -193,7 +200,7 @@ fn Layout.place_all(edit self, parts: [Placing]) -> Id? {
   claim @forest.trades(old @forest, [], [result])
   claim @has_sources_of(old self)
   claim @forest.has_no_strips()
-  claim if parts.all(part => part is :gap(_, _)) { @forest.has_stretches_of(old @forest) }
+  claim if parts.all(part => part is :gap(_, _, _)) { @forest.has_stretches_of(old @forest) }
 
   var leaves = List<Id>()
   for part in parts {
@@ -210,12 +217,13 @@ fn Layout.place(edit self, part: Placing) -> Id {
   claim @forest.trades(old @forest, [], [result])
   claim @has_sources_of(old self)
   claim @forest.has_no_strips()
-  claim if part is :gap(_, _) { @forest.has_stretches_of(old @forest) }
+  claim if part is :gap(_, _, _) { @forest.has_stretches_of(old @forest) }
 
   (leaf, direction) = match part {
     :piece(source, start, end, direction) => (@add_piece(source, start, end), direction)
     :scaffold(label, direction) => (@id_of(label), direction)
-    :gap(length, kind) => (@forest.add_gap(length, kind), Direction.forward)
+    :gap(length, kind, description) =>
+      (@forest.add_gap(length, kind, @descriptions.add(description)), Direction.forward)
   }
 
   @forest.turn(leaf, direction)
@@ -506,7 +514,8 @@ fn Layout.cut_leaf(edit self, leaf: Id, at: Int) -> (Id, Id) {
   own_at = if direction is :forward { at } else { length - at }
   @forest.drop_leaf(leaf)
   (first, second) = match shape {
-    :gap(kind) => (@forest.add_gap(own_at, kind), @forest.add_gap(length - own_at, kind))
+    :gap(kind, note) =>
+      (@forest.add_gap(own_at, kind, note), @forest.add_gap(length - own_at, kind, note))
     :stretch(_) => (
       @forest.add_stretch(own_at, origin),
       @forest.add_stretch(length - own_at, proof_only(origin.ahead(own_at))),

@@ -130,7 +130,8 @@ spec fn estimated_before(forest: Forest, site: Site) -> Int {
   decreases rank(forest, site.id)
 
   node = forest.nodes().get(site.id) else return 0
-  lower = below(forest, site) else return if node.shape is :gap(:estimated) { site.at } else { 0 }
+  lower = below(forest, site)
+    else return if node.shape is :gap(:estimated, _) { site.at } else { 0 }
   child = forest.nodes()[lower.id]
   inside = if child.direction is :forward {
     estimated_before(forest, lower)

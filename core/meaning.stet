@@ -79,7 +79,11 @@ pub spec fn content(forest: Forest, site: Site) -> Site {
 
 // The kind of gap that a position is in, if any.
 pub spec fn gap_at(forest: Forest, site: Site) -> GapKind? {
-  if forest.nodes().get(leaf_of(forest, site).id)?.shape is some(:gap(kind)) { kind } else { none }
+  if forest.nodes().get(leaf_of(forest, site).id)?.shape is some(:gap(kind, _)) {
+    kind
+  } else {
+    none
+  }
 }
 
 // Whether a spot faces the same way as the source or the gap that it shows.

@@ -10,3 +10,14 @@ pub fn Direction.inside(self, outer: Direction) -> Direction {
 
 // Whether a gap's length is known, or is only an estimate.
 pub type GapKind = known | estimated
+
+// A gap's letter in AGP: N if it has a size, or U if its size is unknown.
+pub type GapLetter = n | u
+
+// What AGP says of a gap, apart from its length. Carrying and measuring ignore it.
+pub data GapDescription {
+  letter: GapLetter = :n,
+  gap_type: Text = "scaffold",
+  has_linkage: Bool = true,
+  evidence: Text = "unspecified",
+}

@@ -72,7 +72,7 @@ fn carry_leaf(forest: Forest, leaf: Spot, goal: Goal) -> Landing {
   if climb(forest, leaf, goal) is some(above) { return :found(above) }
   twin = match forest.node(leaf.id).shape {
     :piece(other) | :stretch(some(other)) => other
-    :gap(kind) => return :gap(kind)
+    :gap(kind, _) => return :gap(kind)
     else => return :unplaced
   }
 
@@ -250,6 +250,6 @@ fn estimated_behind(forest: Forest, start: Spot) -> Int {
   }
 
   leaf = forest.node(spot.id)
-  if leaf.shape is :gap(:estimated) { count += leaf.length - length_ahead(forest, spot) }
+  if leaf.shape is :gap(:estimated, _) { count += leaf.length - length_ahead(forest, spot) }
   count
 }

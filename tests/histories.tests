@@ -1,8 +1,10 @@
 // Makes random edits to an assembly and to a model, side by side. The world is small, so that edits
 // often run into each other.
 import random { Rng }
-import scaffolds { Assembly, Direction, GapKind, Joint, Part, Position, Problem, Span }
-import ./model { Cell, Model, cells_of, facing }
+import scaffolds {
+  Assembly, Direction, GapDescription, GapKind, Joint, Part, Position, Problem, Span,
+}
+import ./model { Model, cells_of, facing, parts_in }
 import ./reasons { check_reason }
 
 pub type Edit =
@@ -103,11 +105,7 @@ pub fn edited(before: Model, next: Edit) -> Model? {
     }
     :join(first, joint, second) => {
       if model.holds(first, second) or model.holds(second, first) { return none }
-      if joint is :gap(length, kind) {
-        model.scaffolds[first] += List.filled(length, Cell.gap(kind))
-      }
-
-      model.scaffolds[first] += before.cells(second)
+      model.scaffolds[first] += cells_of(parts_in(joint)) + before.cells(second)
       model.substitute(second, [])
       _ = model.scaffolds.swap_remove(second)
     }
@@ -138,13 +136,28 @@ pub fn random_edit(edit rng: Rng, model: Model) -> Edit {
     0..=1 => :flip(span)
     2..=4 => :move(span, position, pick(edit rng, Direction.all))
     5..=6 => :split(position, new_name)
-    7 => :join(
-      name,
-      if rng.chance(0.5) { :touching } else { :gap(2, pick(edit rng, GapKind.all)) },
-      other,
-    )
+    7 => :join(name, random_joint(edit rng), other)
     8 => :dissolve(name)
     else => :replace(span, random_parts(edit rng, model, rng.below(4)))
+  }
+}
+
+fn random_joint(edit rng: Rng) -> Joint {
+  kind = pick(edit rng, GapKind.all)
+  match rng.below(4) {
+    0 => :gap(2, kind)
+    1 => :described_gap(2, kind, random_description(edit rng))
+    else => :touching
+  }
+}
+
+// Each field usually has its default, so that two descriptions often agree, or differ in just one.
+fn random_description(edit rng: Rng) -> GapDescription {
+  GapDescription {
+    letter: if rng.chance(0.25) { :u } else { :n },
+    gap_type: if rng.chance(0.25) { "contig" } else { "scaffold" },
+    has_linkage: rng.chance(0.75),
+    evidence: if rng.chance(0.25) { "map" } else { "unspecified" },
   }
 }
 
@@ -155,7 +168,8 @@ fn random_parts(edit rng: Rng, model: Model, count: Size) -> List<Part> {
 fn random_part(edit rng: Rng, model: Model) -> Part {
   direction = pick(edit rng, Direction.all)
   match rng.below(4) {
-    0 => :gap(1 + rng.below(3), if rng.chance(0.5) { :estimated } else { :known })
+    0 if rng.chance(0.5) => :gap(1 + rng.below(3), pick(edit rng, GapKind.all))
+    0 => :described_gap(1 + rng.below(3), pick(edit rng, GapKind.all), random_description(edit rng))
     1 if not model.scaffolds.is_empty() =>
       :scaffold(pick(edit rng, model.scaffolds.keys()), direction)
     else => {

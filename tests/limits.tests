@@ -17,6 +17,7 @@ fn scaled_part(part: Part) -> Part {
     :piece(span, way) => :piece(scaled_span(span), way)
     :scaffold(_, _) => part
     :gap(length, kind) => :gap(length * unit, kind)
+    :described_gap(length, kind, description) => :described_gap(length * unit, kind, description)
   }
 }
 
@@ -29,6 +30,8 @@ fn scaled(next: Edit) -> Edit {
     :move(span, to, way) => :move(scaled_span(span), scaled_position(to), way)
     :split(position, name) => :split(scaled_position(position), name)
     :join(first, :gap(length, kind), second) => :join(first, :gap(length * unit, kind), second)
+    :join(first, :described_gap(length, kind, description), second) =>
+      :join(first, :described_gap(length * unit, kind, description), second)
     :join(_, :touching, _) | :dissolve(_) => next
   }
 }

@@ -1,8 +1,13 @@
 // A slow, plain assembly to compare the package with. It spells out every position, and calls none
 // of the package's functions.
-import scaffolds { Counterpart, Direction, GapKind, Part, Placement, Span, Target }
+import scaffolds {
+  Counterpart, Direction, GapDescription, GapKind, Joint, Part, Placement, Span, Target,
+}
 
-pub type Cell = item(Text, Int, Direction) | gap(GapKind) | scaffold(Text, Direction)
+pub type Cell =
+  | item(Text, Int, Direction)
+  | gap(GapKind, GapDescription)
+  | scaffold(Text, Direction)
 
 pub data Model { sources: Map<Text, Int> = Map(), scaffolds: Map<Text, List<Cell>> = Map() }
 
@@ -20,7 +25,7 @@ pub fn facing(cells: [Cell], way: Direction) -> List<Cell> {
   cells.reversed().map(cell => match cell {
     :item(name, at, direction) => Cell.item(name, at, opposite(direction))
     :scaffold(name, direction) => Cell.scaffold(name, opposite(direction))
-    :gap(kind) => Cell.gap(kind)
+    :gap(_, _) => cell
   })
 }
 
@@ -34,11 +39,21 @@ pub fn cells_of(parts: [Part]) -> List<Cell> {
         cells.append(facing(items, direction))
       }
       :scaffold(name, direction) => cells.push(:scaffold(name, direction))
-      :gap(length, kind) => cells.append(List.filled(length, Cell.gap(kind)))
+      :gap(length, kind) => cells.append(List.filled(length, Cell.gap(kind, GapDescription {})))
+      :described_gap(length, kind, description) =>
+        cells.append(List.filled(length, Cell.gap(kind, description)))
     }
   }
 
   cells
+}
+
+pub fn parts_in(joint: Joint) -> List<Part> {
+  match joint {
+    :touching => []
+    :gap(length, kind) => [:gap(length, kind)]
+    :described_gap(length, kind, description) => [:described_gap(length, kind, description)]
+  }
 }
 
 pub fn Model.names(self) -> List<Text> { @sources.keys() + @scaffolds.keys() }
@@ -119,7 +134,7 @@ pub fn Model.around(self, span: Span) -> (List<Cell>, List<Cell>, List<Cell>)? {
   (copy cells[..start], copy cells[start..end], copy cells[end..])
 }
 
-// Nothing is placed twice, nothing is inside itself, and no scaffold is empty.
+// Nothing is placed twice, nothing is inside itself, no scaffold is empty, and no known gap is U.
 pub fn Model.is_sound(self) -> Bool {
   var placed = Set<(Text, Int)>()
   for name, cells in @scaffolds {
@@ -128,7 +143,8 @@ pub fn Model.is_sound(self) -> Bool {
       key = match cell {
         :item(source, at, _) => (source, at)
         :scaffold(inner, _) => (inner, 0)
-        :gap(_) => continue
+        :gap(:known, description) if description.letter == :u => return false
+        :gap(_, _) => continue
       }
 
       if placed.has(key) { return false }
@@ -150,7 +166,7 @@ fn Model.rows_under(self, name: Str) -> List<Row> {
     match cell {
       :item(source, at, direction) =>
         rows.push(Row { places: [Place { name: source, at, direction }], gap: none })
-      :gap(kind) => rows.push(Row { places: [], gap: kind })
+      :gap(kind, _) => rows.push(Row { places: [], gap: kind })
       :scaffold(inner, :forward) => rows.append(@rows_under(inner))
       :scaffold(inner, :reversed) => for row in reverse @rows_under(inner) {
         places = row.places.map(place => Place { ..place, direction: opposite(place.direction) })

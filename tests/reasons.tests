@@ -2,7 +2,7 @@
 // first when there are several, so the package may give any one of them.
 import scaffolds { Part, Position, Problem, Span }
 import ./histories { Edit }
-import ./model { Cell, Model, cells_of }
+import ./model { Cell, Model, cells_of, parts_in }
 
 // Expects a refusal exactly if the edit has a problem, and then that it names one of those.
 pub fn check_reason(model: Model, next: Edit, given: Problem?) {
@@ -25,8 +25,8 @@ fn problems_with(model: Model, next: Edit) -> List<Problem> {
       + new_name_problems(model, new_name)
       + only_if(at == 0, :would_be_empty(name))
       + only_if(is_whole(model, Span(name, 0, at)), :would_be_empty(new_name))
-    :join(first, joint, second) => join_problems(model, first, second)
-      + if joint is :gap(length, _) { length_problems(length) } else { [] }
+    :join(first, joint, second) =>
+      join_problems(model, first, second) + parts_problems(model, parts_in(joint))
     :dissolve(name) => scaffold_problems(model, name)
   }
 }
@@ -88,6 +88,8 @@ fn part_problems(model: Model, part: Part) -> List<Problem> {
       + only_if(span.start == span.end, :bad_length(0))
     :scaffold(name, _) => scaffold_problems(model, name)
     :gap(length, _) => length_problems(length)
+    :described_gap(length, kind, description) => length_problems(length)
+      + only_if(kind == :known and description.letter == :u, :known_gap_is_u)
   }
 }
 
@@ -102,7 +104,7 @@ fn parts_problems(model: Model, parts: [Part]) -> List<Problem> {
           > 1 {
         problems.push(:already_placed(Span(name, 0, model.length(name))))
       }
-      :gap(_, _) => {}
+      :gap(_, _) | :described_gap(_, _, _) => {}
     }
   }
 

@@ -1,6 +1,6 @@
 // Edits that the random histories never try, since they get a name or a number wrong.
 import random { Rng }
-import scaffolds { Part, Position, Span }
+import scaffolds { Joint, Part, Position, Span }
 import ./histories { Edit, Twins, history, pick, random_edit, refusal }
 import ./model { Model }
 import ./reasons { check_reason }
@@ -29,7 +29,18 @@ fn spoiled_parts(edit rng: Rng, model: Model, parts: [Part]) -> List<Part> {
     :piece(span, way) => Part.piece(spoiled_span(edit rng, model, span), way)
     :scaffold(name, way) => Part.scaffold(misnamed(edit rng, model, name), way)
     :gap(length, kind) => Part.gap(miscounted(edit rng, length), kind)
+    :described_gap(length, kind, description) =>
+      Part.described_gap(miscounted(edit rng, length), kind, description)
   })
+}
+
+fn spoiled_joint(edit rng: Rng, joint: Joint) -> Joint {
+  match joint {
+    :touching => joint
+    :gap(length, kind) => :gap(miscounted(edit rng, length), kind)
+    :described_gap(length, kind, description) =>
+      :described_gap(miscounted(edit rng, length), kind, description)
+  }
 }
 
 fn spoiled(edit rng: Rng, model: Model, next: Edit) -> Edit {
@@ -47,7 +58,7 @@ fn spoiled(edit rng: Rng, model: Model, next: Edit) -> Edit {
       :split(spoiled_position(edit rng, model, position), misnamed(edit rng, model, name))
     :join(first, joint, second) => :join(
       misnamed(edit rng, model, first),
-      if joint is :gap(length, kind) { :gap(miscounted(edit rng, length), kind) } else { joint },
+      spoiled_joint(edit rng, joint),
       misnamed(edit rng, model, second),
     )
     :dissolve(name) => :dissolve(misnamed(edit rng, model, name))
