@@ -44,16 +44,10 @@ fn Assembly.part_from(self, spot: Spot) -> Part {
 
       :piece(@span_from(item, node.length), item.direction)
     }
-    :gap(kind, note) => gap_part(node.length, kind, @layout.descriptions.get(note))
+    :gap(kind, none) => :gap(node.length, kind)
+    :gap(kind, some(label)) => :described_gap(node.length, kind, @layout.descriptions.get(label))
     else => panic("a scaffold's parts are pieces, gaps and scaffolds")
   }
-}
-
-const default_description = GapDescription {}
-
-fn gap_part(length: Int, kind: GapKind, take description: GapDescription) -> Part {
-  if description == default_description { return :gap(length, kind) }
-  :described_gap(length, kind, description)
 }
 
 fn joined_part(first: Part, second: Part) -> Part? {
@@ -106,7 +100,7 @@ fn Assembly.check_part(self, part: Part) -> (Placing, Int) {
       if node.parent is not none { fail Problem.already_placed(Span(name, 0, node.length)) }
       (:scaffold(label, direction), node.length)
     }
-    :gap(length, kind) => (check_gap(length, kind, default_description), length)
+    :gap(length, kind) => (check_gap(length, kind, terms.default_description), length)
     :described_gap(length, kind, description) => (check_gap(length, kind, description), length)
   }
 }

@@ -1,5 +1,3 @@
-import ./notes { note }
-
 // Takes a tree of gaps apart, checking its balance, and returns their lengths in order.
 fn lengths_in(edit forest: Forest, tree: Id) -> List<Int> {
   if forest.node(tree).shape is :gap(_, _) { return [forest.node(tree).length] }
@@ -14,7 +12,7 @@ test "trees of any sizes are joined in order, and stay balanced" (additions: Lis
   var forest = Forest.new(), tree: Id? = none, model = List<Int>()
   for addition in additions {
     lengths = List.filled_by(addition.leaves, n => model.size + n + 1)
-    leaves = lengths.map(length => forest.add_gap(length, :known, note))
+    leaves = lengths.map(length => forest.add_gap(length, :known))
     added = concat_all(edit forest, leaves)
     if addition.at_front {
       tree = concat_optional(edit forest, added, tree)

@@ -1,29 +1,28 @@
-// Keeps the words of gaps' descriptions out of the trees, whose nodes are copied all the time and
-// so hold only plain values.
+// Gives each description of a gap a label. The trees hold only that, since their nodes are copied
+// all the time, and so have to be small and plain.
 import ./names { Label, Names }
-import ./terms { GapDescription, GapLetter }
+import ./shared_list { SharedList }
+import ./terms { GapDescription, default_description }
 
-// A description, with labels in place of its words.
-pub data Note { letter: GapLetter, gap_type: Label, has_linkage: Bool, evidence: Label }
+// A description has the label of its key.
+pub type Descriptions { keys: Names, by_label: SharedList<GapDescription> }
 
-pub type Descriptions { words: Names }
-
-pub fn Descriptions.new() -> Descriptions { Descriptions { words: Names.new() } }
-
-pub fn Descriptions.add(edit self, description: GapDescription) -> Note {
-  Note {
-    letter: description.letter,
-    gap_type: @words.add(description.gap_type),
-    has_linkage: description.has_linkage,
-    evidence: @words.add(description.evidence),
-  }
+pub fn Descriptions.new() -> Descriptions {
+  Descriptions { keys: Names.new(), by_label: SharedList.new() }
 }
 
-pub fn Descriptions.get(self, note: Note) -> GapDescription {
-  GapDescription {
-    letter: note.letter,
-    gap_type: @words.text(note.gap_type),
-    has_linkage: note.has_linkage,
-    evidence: @words.text(note.evidence),
-  }
+// Returns the description's label, which is a new one if it has none yet. The default needs none.
+pub fn Descriptions.add(edit self, description: GapDescription) -> Label? {
+  if description == default_description { return none }
+  label = @keys.add(key_of(description))
+  if label == @by_label.size { @by_label.push(description) }
+  label
+}
+
+pub fn Descriptions.get(self, label: Label) -> read GapDescription { @by_label.get(label) }
+
+// The type may hold any character, so only its size can say where the evidence begins.
+fn key_of(description: GapDescription) -> Text {
+  GapDescription { letter, gap_type, has_linkage, evidence } = description
+  "{letter.name} {has_linkage} {gap_type.size} {gap_type}{evidence}"
 }

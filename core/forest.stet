@@ -9,7 +9,6 @@
 // larger edits out of them.
 part changes
 
-import ./descriptions { Note }
 import ./names { Label }
 import ./shared_list { SharedList }
 import ./terms { Direction, GapKind }
@@ -21,7 +20,8 @@ pub type Shape =
   | stretch(Id?)
   // Part of a scaffold, with the stretch that it places.
   | piece(Id)
-  | gap(GapKind, Note)
+  // Positions with no items, and the label of their description, unless that's the default.
+  | gap(GapKind, Label?)
   | pair(Id, Id)
   // A whole source or scaffold, with the root of its contents.
   | sequence(Label, Id)
@@ -86,7 +86,7 @@ pub fn Forest.add_stretch(edit self, length: Int, origin: ProofOnly<Item>) -> Id
   @slots.store(Node { shape: :stretch(none), length, in_source: true, origin })
 }
 
-pub fn Forest.add_gap(edit self, length: Int, kind: GapKind, note: Note) -> Id {
+pub fn Forest.add_gap(edit self, length: Int, kind: GapKind, description: Label? = none) -> Id {
   require length >= 1
   claim @has_headings_of(old self)
   claim @trades(old self, [], [result])
@@ -94,7 +94,7 @@ pub fn Forest.add_gap(edit self, length: Int, kind: GapKind, note: Note) -> Id {
   claim @has_stretches_of(old self)
 
   @slots.store(Node {
-    shape: :gap(kind, note),
+    shape: :gap(kind, description),
     length,
     estimated: if kind is :estimated { length } else { 0 },
   })

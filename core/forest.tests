@@ -1,14 +1,12 @@
-import ./notes { note }
-
 test "a pair has the totals of its halves" {
   var forest = Forest.new()
-  pair = forest.link(forest.add_gap(3, :known, note), forest.add_gap(4, :estimated, note))
+  pair = forest.link(forest.add_gap(3, :known), forest.add_gap(4, :estimated))
   expect forest.node(pair).length == 7 and forest.node(pair).estimated == 4
 }
 
 test "a reversed pair comes apart with its halves swapped and reversed" {
   var forest = Forest.new()
-  (left, right) = (forest.add_gap(3, :known, note), forest.add_gap(4, :known, note))
+  (left, right) = (forest.add_gap(3, :known), forest.add_gap(4, :known))
   forest.turn(right, :reversed)
   pair = forest.link(left, right)
   forest.turn(pair, :reversed)

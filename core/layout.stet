@@ -514,8 +514,10 @@ fn Layout.cut_leaf(edit self, leaf: Id, at: Int) -> (Id, Id) {
   own_at = if direction is :forward { at } else { length - at }
   @forest.drop_leaf(leaf)
   (first, second) = match shape {
-    :gap(kind, note) =>
-      (@forest.add_gap(own_at, kind, note), @forest.add_gap(length - own_at, kind, note))
+    :gap(kind, description) => (
+      @forest.add_gap(own_at, kind, description),
+      @forest.add_gap(length - own_at, kind, description),
+    )
     :stretch(_) => (
       @forest.add_stretch(own_at, origin),
       @forest.add_stretch(length - own_at, proof_only(origin.ahead(own_at))),

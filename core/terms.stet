@@ -21,3 +21,5 @@ pub data GapDescription {
   has_linkage: Bool = true,
   evidence: Text = "unspecified",
 }
+
+pub const default_description = GapDescription {}

@@ -1,4 +1,3 @@
-import ./notes { note }
 import ./forest { Cover, Item }
 
 // The source has 10 items. Its first 6 are reversed in `inner`, after a gap of 2. `outer` has a gap
@@ -14,9 +13,9 @@ fn sample() -> Sample {
   )
   piece = forest.add_piece(placed)
   forest.turn(piece, :reversed)
-  contents = forest.link(forest.add_gap(2, :known, note), piece)
+  contents = forest.link(forest.add_gap(2, :known), piece)
   inner = forest.wrap(Cover { label: 1, direction: :reversed }, contents)
-  outer = forest.wrap(Cover { label: 2 }, forest.link(forest.add_gap(3, :estimated, note), inner))
+  outer = forest.wrap(Cover { label: 2 }, forest.link(forest.add_gap(3, :estimated), inner))
   Sample { forest, source, inner, outer }
 }
 
