@@ -25,6 +25,8 @@ pub type Problem =
   | too_long
   // Two revisions give this source different lengths, so its positions can't be the same items.
   | source_differs(Text)
+  // This name, type or evidence is empty, begins with #, or has a tab, carriage return or newline.
+  | unwritable(Text)
 
 Problem is Shown {
   fn text(self) -> Text {
@@ -45,6 +47,7 @@ Problem is Shown {
         "the edit would cut {cut.name}, which has to be split at {cut.at} first"
       :too_long => "a scaffold would have more than {Int.max_value()} positions"
       :source_differs(name) => "the revisions have different lengths for the source {name}"
+      :unwritable(word) => "\"{word}\" can't be written as a column of AGP"
     }
   }
 }

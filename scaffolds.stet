@@ -7,6 +7,7 @@
 pub module
 
 part problem, placing, lift, edits, joins, distance, features, meaning, lift_meaning, lemmas, laws
+part agp_writing
 
 import ./core/forest { Forest, Id, Item, Node }
 import ./core/layout { Layout, Placing }

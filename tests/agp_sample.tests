@@ -1,0 +1,22 @@
+import scaffolds { Assembly, GapDescription }
+import ./sample { piece }
+
+// Makes a text of lines in which a space stands for a tab.
+pub fn agp(lines: [Text]) -> Text { lines.map(line => line.replace(" ", "\t") + "\n").join("") }
+
+// A chromosome of a telomere and one smaller scaffold, which has this name.
+pub fn chromosome(inner: Str = "s") -> Assembly {
+  var assembly = Assembly.new()
+  assembly.add_source("a", 1000)
+  assembly.add_source("b", 500)
+  assembly.add_source("spare", 30)
+  assembly.add_scaffold(inner, [
+    piece("a", 0, 900),
+    :gap(100, :estimated),
+    piece("b", 0, 500, :reversed),
+  ])
+
+  telomere = GapDescription { gap_type: "telomere", has_linkage: false, evidence: "na" }
+  assembly.add_scaffold("chr", [:described_gap(50, :known, telomere), :scaffold(inner, :reversed)])
+  assembly
+}
