@@ -1,16 +1,28 @@
 // Writes an assembly as AGP 2.1 text, whose positions count from 1 and include both ends.
 part of scaffolds
 
+pub type AgpForm =
+  // Every scaffold, with a line for each of its own parts.
+  | layered
+  // Only the top scaffolds, spelled out in pieces of sources and gaps.
+  | flat
+
 // Writes every source, then a mark for each known gap, and then the scaffolds.
-pub fn Assembly.write_agp(self) -> Text fails Problem {
+pub fn Assembly.write_agp(self, form: AgpForm) -> Text fails Problem {
   var comments = "##agp-version\t2.1\n", objects = ""
   for name in @sources() {
     comments.add("##source\t{writable(name)}\t{@node_named(name).length}\n")
   }
 
   for name in @scaffolds() {
+    parts = match form {
+      :layered => @parts(name)
+      :flat if @node_named(name).parent is none => @flat_parts(name)
+      :flat => continue
+    }
+
     var at = 0
-    for index, part in @parts(name) {
+    for index, part in parts {
       (length, columns) = @columns_for(part)
       place = "{writable(name)}\t{at + 1}\t{at + length}"
       if part is :gap(_, :known) | :described_gap(_, :known, _) {
@@ -23,6 +35,30 @@ pub fn Assembly.write_agp(self) -> Text fails Problem {
   }
 
   comments + objects
+}
+
+// Lists a scaffold's pieces and gaps, from every level. It's a loop, since scaffolds can be nested
+// to any depth.
+fn Assembly.flat_parts(self, name: Str) -> List<Part> {
+  var parts = List<Part>()
+  var pending: List<Part> = [:scaffold(name, :forward)]  // The last of these comes next.
+  while pending.pop() is some(part) {
+    match part {
+      :scaffold(inner, :forward) => pending.append(@parts(inner).reversed())
+      :scaffold(inner, :reversed) => pending.append(@parts(inner).map(turned))
+      else => add_part(edit parts, part)
+    }
+  }
+
+  parts
+}
+
+fn turned(part: Part) -> Part {
+  match part {
+    :piece(span, direction) => :piece(span, direction.inside(:reversed))
+    :scaffold(name, direction) => :scaffold(name, direction.inside(:reversed))
+    :gap(_, _) | :described_gap(_, _, _) => part
+  }
 }
 
 // Returns a part's length, and the last five columns of its line.

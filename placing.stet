@@ -8,13 +8,7 @@ pub fn Assembly.parts(self, name: Str) -> List<Part> fails Problem {
   var parts = List<Part>(), at = 0
   while at < @node(id).length {
     spot = walk.part_at(@layout.forest, Spot { id, at })
-    part = @part_from(spot)
-    if parts.last() is some(last) and joined_part(last, part) is some(joined) {
-      parts[parts.size - 1] = joined
-    } else {
-      parts.push(part)
-    }
-
+    add_part(edit parts, @part_from(spot))
     at += @node(spot.id).length
   }
 
@@ -47,6 +41,15 @@ fn Assembly.part_from(self, spot: Spot) -> Part {
     :gap(kind, none) => :gap(node.length, kind)
     :gap(kind, some(label)) => :described_gap(node.length, kind, @layout.descriptions.get(label))
     else => panic("a scaffold's parts are pieces, gaps and scaffolds")
+  }
+}
+
+// Adds a part, or lengthens the last one if the new one continues it.
+fn add_part(edit parts: List<Part>, take part: Part) {
+  if parts.last() is some(last) and joined_part(last, part) is some(joined) {
+    parts[parts.size - 1] = joined
+  } else {
+    parts.push(part)
   }
 }
 
