@@ -57,7 +57,7 @@
 - A number is decimal digits with no sign, and has to fit in an Int.
 - A `##source` or `##known-gap` line has exactly its own columns, and may be anywhere in the text,
   even among an object's lines. A mark may be repeated.
-- A line of only spaces and tabs is blank. A byte order mark at the start of the text is ignored, and
+- A line of only whitespace is blank. A byte order mark at the start of the text is ignored, and
   so is the version line, whatever it says.
 - A gap's type and evidence may be any words, and a U gap may have any length.
 - If a text has several faults, any one of them may be the one that's given.

@@ -1,4 +1,4 @@
-import scaffolds { Assembly, GapDescription }
+import scaffolds { AgpProblem, Assembly, GapDescription }
 import ./sample { piece }
 
 // Makes a text of lines in which a space stands for a tab.
@@ -19,4 +19,15 @@ pub fn chromosome(inner: Str = "s") -> Assembly {
   telomere = GapDescription { gap_type: "telomere", has_linkage: false, evidence: "na" }
   assembly.add_scaffold("chr", [:described_gap(50, :known, telomere), :scaffold(inner, :reversed)])
   assembly
+}
+
+// Returns the problem with a text. It expects one, and that the assembly is left as it was.
+pub fn refusal(before: Assembly, text: Str) -> AgpProblem {
+  var assembly = before.revision()
+  assembly.read_agp(text) catch problem {
+    expect assembly.write_agp(:layered) == before.write_agp(:layered)
+    return problem
+  }
+
+  panic("the text was read")
 }

@@ -1,0 +1,100 @@
+import scaffolds { AgpProblem, AgpReason, Assembly, Span }
+import ./agp_sample { agp, chromosome, refusal }
+
+// Returns the reason that a text is refused, and expects its last line to be at fault.
+fn reason_for(lines: [Text]) -> AgpReason {
+  problem = refusal(chromosome(), agp(["# Every line counts.", ""]) + agp(lines))
+  expect problem.line == 2 + lines.size
+  problem.reason
+}
+
+test "a line needs all of its columns, and none may be empty" {
+  expect reason_for(["t 1 5 1 W spare 1 5"]) == :wrong_column_count(9)
+  expect reason_for(["t 1 5 1 N 5 contig no"]) == :wrong_column_count(9)
+  expect reason_for([each("##source", "##source z", "##source z 1 1")]) == :wrong_column_count(3)
+  expect reason_for(["##source  1"]) == :empty_column(2)
+
+  var columns = each("t 1 5 1 W spare 1 5 +", "t 1 5 1 N 5 contig no na").split(' ').list()
+  at = each(0..9)
+  columns[at] = ""
+  expect reason_for([columns.join(" ")]) == :empty_column(at + 1)
+}
+
+test "a number is digits, from 1 to the most that an Int can count" {
+  bad = each("0", "-1", "+1", "1.0", "x", "9223372036854775808")
+  expect reason_for(["##source z {bad}"]) == :bad_number(3)
+  expect reason_for(["t {bad} 1 1 W spare 1 1 +"]) == :bad_number(2)
+  expect reason_for(["t 1 {bad} 1 W spare 1 1 +"]) == :bad_number(3)
+  expect reason_for(["t 1 1 {bad} W spare 1 1 +"]) == :bad_number(4)
+  expect reason_for(["t 1 1 1 N {bad} contig no na"]) == :bad_number(6)
+  expect reason_for(["t 1 1 1 W spare {bad} 1 +"]) == :bad_number(7)
+  expect reason_for(["t 1 1 1 W spare 1 {bad} +"]) == :bad_number(8)
+}
+
+test "a letter, an orientation or a linkage has to be one of AGP's" {
+  expect reason_for(["t 1 5 1 {each("w", "X", "WW")} spare 1 5 +"]) == :unknown_word(5)
+  expect reason_for(["t 1 5 1 W spare 1 5 NA"]) == :unknown_word(9)
+  expect reason_for(["t 1 5 1 N 5 contig Yes na"]) == :unknown_word(8)
+}
+
+test "a line's ranges run forward, and its lengths agree" {
+  expect reason_for(["t 2 1 1 W spare 2 1 +"]) == :ends_before_start(3)
+  expect reason_for(["t 1 5 1 W spare 5 1 -"]) == :ends_before_start(8)
+  expect reason_for(["t 1 5 1 W spare 1 6 +"]) == :lengths_disagree(5, 6)
+  expect reason_for(["t 1 5 1 U 4 contig no na"]) == :lengths_disagree(5, 4)
+}
+
+test "an object's lines are together, are numbered from 1, and cover it" {
+  first: Text = "t 1 5 1 W spare 1 5 +"
+  expect reason_for(["t 2 6 1 W spare 1 5 +"]) == :hole
+  expect reason_for(["t 1 5 2 W spare 1 5 +"]) == :wrong_part_number(1)
+  expect reason_for([first, "t 7 7 2 N 1 contig no na"]) == :hole
+  expect reason_for([first, "t 5 5 2 N 1 contig no na"]) == :overlap
+  expect reason_for([first, "t 6 6 {each(1, 3)} N 1 contig no na"]) == :wrong_part_number(2)
+  expect reason_for([first, "u 1 1 1 N 1 contig no na", "t 6 6 2 N 1 contig no na"])
+    == :object_apart("t")
+}
+
+test "an object can be as long as an Int can count, and nothing can follow that" {
+  most = Int.max_value()
+  longest = "t 1 {most} 1 N {most} contig no na"
+  var assembly = Assembly.new()
+  assembly.read_agp(agp([longest, "u 1 {most} 1 W t 1 {most} -"]))
+  expect assembly.write_agp(:flat).ends_with(agp(["u 1 {most} 1 N {most} contig no na"]))
+  expect reason_for([longest, "t {most} {most} 2 N 1 contig no na"]) == :overlap
+}
+
+test "a name can't be given to two things" {
+  expect reason_for(["##source a 999"]) == :source_has_length("a", 1000)
+  expect reason_for(["##source z 1", "##source z 2"]) == :source_has_length("z", 1)
+  expect reason_for(["##source s 1500"]) == :breaks_rule(:name_taken("s"))
+  name = each("a", "chr", "z")
+  expect reason_for(["##source z 1", "{name} 1 1 1 N 1 contig no na"])
+    == :breaks_rule(:name_taken(name))
+}
+
+test "nothing is placed twice, by the assembly or by any two lines" {
+  expect reason_for(["t 1 2 1 W a 900 901 +"]) == :breaks_rule(:already_placed(Span("a", 899, 900)))
+  expect reason_for(["t 1 1500 1 W s 1 1500 +"])
+    == :breaks_rule(:already_placed(Span("s", 0, 1500)))
+  expect reason_for(["t 1 1550 1 W chr 1 1550 +", "t 1551 3100 2 W chr 1 1550 -"])
+    == :breaks_rule(:already_placed(Span("chr", 0, 1550)))
+}
+
+test "the line at fault is one that overlaps, and not one of its neighbors" {
+  text = agp([
+    "t 1 4 1 W a 901 904 +",
+    "t 5 6 2 W spare 5 6 +",
+    "t 7 8 3 W spare 5 6 -",
+    "t 9 10 4 W spare 7 8 +",
+    "t 11 12 5 W spare 3 4 +",
+  ])
+
+  expect refusal(chromosome(), text)
+    == AgpProblem { line: 3, reason: :breaks_rule(:already_placed(Span("spare", 4, 6))) }
+}
+
+test "a refusal says what's wrong in words" {
+  expect "{refusal(chromosome(), agp(["", "t 1 1 1 W z 1 1 +"]))}"
+    == "line 2: no sequence is named z"
+}
