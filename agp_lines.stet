@@ -5,10 +5,13 @@ part of scaffolds
 data Document {
   sources: List<SourceLine> = [],
   objects: Map<Text, List<PartLine>> = Map(),
+  marks: List<MarkLine> = [],
   last_object: Text = "",
 }
 
 data SourceLine { number: Int, name: Text, length: Int }
+
+data MarkLine { number: Int, span: Span }
 
 // A component is a `:piece` here, since the text alone may not say whether it's a scaffold.
 data PartLine { number: Int, span: Span, part: Part }
@@ -22,7 +25,19 @@ fn parse_agp(text: Str) -> Document {
     }
   }
 
+  // A mark may come before its gap or after it, so every gap is estimated until now.
+  for mark in document.marks { make_known(edit document.objects, mark) }
   document
+}
+
+fn make_known(edit objects: Map<Text, List<PartLine>>, mark: MarkLine) {
+  unmatched = AgpProblem { line: mark.number, reason: :unmatched_mark }
+  edit lines = objects.get(mark.span.name) else fail unmatched
+  at = lines.partition_point(line => line.span.start < mark.span.start)
+  if at == lines.size or lines[at].span != mark.span { fail unmatched }
+  :described_gap(length, _, description) = lines[at].part else fail unmatched
+  if description.letter is :u { fail unmatched }
+  lines[at].part = :described_gap(length, :known, description)
 }
 
 fn Document.add_line(edit self, number: Int, line: Str) {
@@ -31,6 +46,9 @@ fn Document.add_line(edit self, number: Int, line: Str) {
   if row.word(1) == "##source" {
     row.check_size(3)
     @sources.push(SourceLine { number, name: row.word(2), length: row.number(3) })
+  } else if row.word(1) == "##known-gap" {
+    row.check_size(4)
+    @marks.push(MarkLine { number, span: row.span(2) })
   } else if not line.starts_with("#") {
     row.columns.truncate(9)
     row.check_size(9)

@@ -21,6 +21,8 @@ pub type AgpReason =
   | hole
   | overlap
   | wrong_part_number(expected: Int)
+  // A `##known-gap` line doesn't have the object, start and end of one of the text's N lines.
+  | unmatched_mark
   // The assembly or an earlier line has this source, with this other length.
   | source_has_length(Text, Int)
   // The line breaks a rule for building scaffolds. Its spans count from 0, as every Span does.
@@ -40,6 +42,7 @@ AgpReason is Shown {
       :hole => "its object has a hole before it"
       :overlap => "it overlaps an earlier line of its object"
       :wrong_part_number(expected) => "its part number should be {expected}"
+      :unmatched_mark => "it doesn't match an N line of this text exactly"
       :source_has_length(name, length) => "the source {name} already has the length {length}"
       :breaks_rule(problem) => "{problem}"
     }

@@ -1,4 +1,4 @@
-import scaffolds { Assembly, GapDescription, Position }
+import scaffolds { Assembly, GapDescription, Position, Span }
 import ./agp_sample { agp, chromosome }
 import ./sample { piece }
 
@@ -42,6 +42,31 @@ test "blank lines, comments, later columns and carriage returns are ignored" {
 
   expect assembly.sources() == ["a"]
   expect assembly.parts("t") == [piece("a", 0, 9), :gap(2, :estimated)]
+}
+
+test "a gap is known only if it's marked, before its line or after it" {
+  var assembly = Assembly.new()
+  assembly.read_agp(
+    agp([
+      "##known-gap t 1 1",
+      "t 1 1 1 N 1 scaffold yes unspecified",
+      "t 2 3 2 N 2 scaffold yes unspecified",
+      "t 4 6 3 N 3 scaffold yes unspecified",
+      "u 1 1 1 N 1 scaffold yes unspecified",
+      "##known-gap t 4 6",
+      "##known-gap t 4 6",
+    ]) + "##known-gap u 1 1\n"
+  )
+
+  expect assembly.parts("t") == [:gap(1, :known), :gap(2, :estimated), :gap(3, :known)]
+  expect assembly.parts("u") == [:gap(1, :estimated)]
+}
+
+test "layered text gives the same lengths and distances when it's read back" {
+  var assembly = Assembly.new()
+  assembly.read_agp(chromosome().write_agp(:layered))
+  expect assembly.length(Span("chr", 0, 50)) == :exact(50)
+  expect assembly.distance(Position("a", 899), Position("b", 499)) == :uncertain(101)
 }
 
 test "an empty text changes nothing" {

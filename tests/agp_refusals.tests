@@ -64,6 +64,20 @@ test "an object can be as long as an Int can count, and nothing can follow that"
   expect reason_for([longest, "t {most} {most} 2 N 1 contig no na"]) == :overlap
 }
 
+test "a mark has to match one of the text's N lines exactly" {
+  lines: List<Text> = [
+    "t 1 5 1 W spare 1 5 +",
+    "t 6 10 2 N 5 contig no na",
+    "t 11 15 3 N 5 contig no na",
+    "t 16 20 4 U 5 contig no na",
+  ]
+
+  place =
+    each("t 1 5", "t 6 9", "t 7 10", "t 5 10", "t 6 15", "t 16 20", "t 21 25", "u 6 10", "chr 1 50")
+  expect reason_for(lines + ["##known-gap {place}"]) == :unmatched_mark
+  expect reason_for(lines + ["##known-gap t 6"]) == :wrong_column_count(4)
+}
+
 test "a name can't be given to two things" {
   expect reason_for(["##source a 999"]) == :source_has_length("a", 1000)
   expect reason_for(["##source z 1", "##source z 2"]) == :source_has_length("z", 1)
