@@ -6,7 +6,8 @@ pub fn Assembly.read_agp(edit self, text: Str) fails AgpProblem {
   document = parse_agp(text)
   var draft = @revision()  // So that a text that's refused changes nothing.
   for source in document.sources { draft.declare(source) }
-  for name, lines in document.objects { draft.add_object(name, lines) }
+  for name, lines in document.objects { draft.reserve(name, lines[0].number) }
+  for name in document.building_order() { draft.add_object(name, document.objects[name]) }
   self = draft
 }
 
@@ -22,17 +23,48 @@ fn Assembly.declare(edit self, source: SourceLine) {
   }
 }
 
+// Names are listed in the order that they were first used. So this gives an object its place in the
+// text's order, whenever it's built.
+fn Assembly.reserve(edit self, name: Str, line: Int) {
+  @check_unused(name) catch problem { fail broken_at(line, problem) }
+  _ = @names.add(name)
+}
+
+// Lists the objects so that each comes after those that it holds.
+fn Document.building_order(self) -> List<Text> {
+  var holds = List<(Text, Text)>()
+  for name, lines in @objects {
+    for line in lines {
+      if line.part is :piece(span, _) and @objects.has(span.name) { holds.push((name, span.name)) }
+    }
+  }
+
+  match graph.dependency_order(@objects.keys(), holds) {
+    :sorted(names) => names
+    :cycle(names) => {
+      (outer, inner) = (names[names.size - 1], names[0])
+      line = @objects[outer].first_where(
+        line => line.part is :piece(span, _) and span.name == inner
+      ) else {
+        panic("the last of a cycle holds the first")
+      }
+
+      fail broken_at(line.number, :would_contain_itself(inner))
+    }
+  }
+}
+
 fn Assembly.add_object(edit self, name: Str, lines: [PartLine]) {
   var parts = List<Part>()
   for line in lines {
     parts.push(@resolve(line.part) catch problem { fail broken_at(line.number, problem) })
   }
 
-  // Each line was sound by itself. So two of them want the same positions, or else the fault is the
-  // whole object's, and its first line will do.
   @add_scaffold(name, parts) catch problem {
-    clash = lines.last_where(line => problem is :already_placed(twice) and line.places_any(twice))
-    fail broken_at(clash?.number else lines[0].number, problem)
+    // The name is free, the length fits in an Int, and each line is sound by itself.
+    :already_placed(twice) = problem else panic("only a clash between two lines is left")
+    line = lines.last_where(line => line.places_any(twice)) else panic("those lines place it")
+    fail broken_at(line.number, problem)
   }
 }
 

@@ -9,6 +9,7 @@ pub module
 part problem, placing, lift, edits, joins, distance, features, meaning, lift_meaning, lemmas, laws
 part agp_problem, agp_lines, agp_reading, agp_writing
 
+import graph
 import ./core/forest { Forest, Id, Item, Node }
 import ./core/layout { Layout, Placing }
 import ./core/names { Label, Names }

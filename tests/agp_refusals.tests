@@ -108,6 +108,26 @@ test "the line at fault is one that overlaps, and not one of its neighbors" {
     == AgpProblem { line: 3, reason: :breaks_rule(:already_placed(Span("spare", 4, 6))) }
 }
 
+test "an object can't be inside itself, and the line at fault is one of the cycle" {
+  expect reason_for(["x 1 5 1 W x 1 5 +"]) == :breaks_rule(:would_contain_itself("x"))
+  text = agp([
+    "outer 1 7 1 W x 1 7 +",
+    "x 1 1 1 W leaf 1 1 +",
+    "x 2 6 2 W y 1 5 +",
+    "x 7 7 3 W spare 1 1 +",
+    "leaf 1 1 1 N 1 contig no na",
+    "y 1 5 1 W z 1 5 +",
+    "z 1 5 1 W x 1 5 +",
+  ])
+
+  problem = refusal(chromosome(), text)
+  expect problem.line is 3 | 6 | 7 and problem.reason is :breaks_rule(:would_contain_itself(_))
+}
+
+test "an object that's named after its own source is refused for its name" {
+  expect reason_for(["spare 1 30 1 W spare 1 30 +"]) == :breaks_rule(:name_taken("spare"))
+}
+
 test "a refusal says what's wrong in words" {
   expect "{refusal(chromosome(), agp(["", "t 1 1 1 W z 1 1 +"]))}"
     == "line 2: no sequence is named z"
