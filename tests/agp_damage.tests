@@ -1,0 +1,88 @@
+// Reads the texts of random histories, with their objects in any order and with mistakes in them.
+import random { Rng }
+import scaffolds { Assembly }
+import ./agp_model { read_plainly }
+import ./agp_sample { agp, refusal }
+import ./histories { Twins, history, pick }
+import ./model { Model, cells_of }
+
+const odd_words: List<Text> = ["", "#", "##source", "##known-gap", "0", "-", "N", "U", "no", "new"]
+
+fn lines_of(assembly: Assembly) -> List<Text> {
+  assembly.write_agp(:layered).lines().map(line => line.replace("\t", " "))
+}
+
+// The source or the object that a line is about.
+fn subject(line: Str) -> Text {
+  columns = line.split(' ').list()
+  if line.starts_with("#") { columns[1] } else { columns[0] }
+}
+
+fn with_column(line: Str, at: Int, word: Str) -> Text {
+  var columns = line.split(' ').list()
+  columns[at] = word
+  columns.join(" ")
+}
+
+fn damage(edit rng: Rng, edit lines: List<Text>, names: [Text]) {
+  at = rng.below(lines.size)
+  columns: List<Text> = lines[at].split(' ').map(column => Text(column))
+  column = rng.below(columns.size)
+  match rng.below(10) {
+    0 => lines.insert(rng.below(lines.size), lines[at])
+    1 => lines.swap(at, rng.below(lines.size))
+    2 => lines[at] = ""
+    3 => lines[at] = columns[..column].join(" ")
+    4 => lines[at] = with_column(lines[at], column, pick(edit rng, odd_words))
+    5 => lines[at] = with_column(lines[at], column, "{rng.below(12)}")
+
+    // The rest keep a line's form, so that only the rules for building can refuse it.
+    6 if columns.size == 9 => lines.push("##known-gap {columns[..3].join(" ")}")
+    7 if columns.size == 9 and (columns[6].to_int(), columns[7].to_int()) is (some(a), some(b)) => {
+      shift = rng.below(7) - 3
+      lines[at] = "{columns[..6].join(" ")} {a + shift} {b + shift} +"
+    }
+    8 if columns.size == 9 =>
+      lines[at] = "{columns[..4].join(" ")} W {pick(edit rng, names)} 1 {columns[2]} -"
+    _ if columns.size == 9 => lines[at] = with_column(lines[at], 5, pick(edit rng, names))
+    else => {}
+  }
+}
+
+// Reads a text into both, and expects them to agree.
+fn read_both(edit twins: Twins, lines: [Text]) {
+  (faults, model) = read_plainly(twins.model, lines)
+  if not faults.is_empty() {
+    expect (lines, faults.has(refusal(twins.assembly, agp(lines)).line)) == (lines, true)
+    return
+  }
+
+  twins.assembly.read_agp(agp(lines))
+  twins.model = model
+  expect model.is_sound()
+  expect twins.assembly.sources() == model.sources.keys()
+  expect twins.assembly.scaffolds() == model.scaffolds.keys()
+  for name, length in model.sources { expect twins.assembly.whole(name).end == length }
+  for name, cells in model.scaffolds { expect cells_of(twins.assembly.parts(name)) == cells }
+}
+
+test "a text is read as a plain reader reads it, or refused at a line that's at fault" (seed: u32) {
+  var rng = random.new(seed)
+  for Twins { assembly, model } in history(seed, 60) {
+    var names = model.names()
+    rng.shuffle(edit names)
+
+    // The sequences below some level come in an earlier text.
+    (all, level) = (lines_of(assembly), rng.below(3))
+    var earlier = List<Text>(), lines: List<Text> = [all[0]]
+    for name in names {
+      own = all.filter(line => subject(line) == name)
+      if model.level(name) < level { earlier.append(own) } else { lines.append(own) }
+    }
+
+    var twins = Twins { assembly: Assembly.new(), model: Model {} }
+    read_both(edit twins, earlier)
+    for _ in 0..rng.below(3) { damage(edit rng, edit lines, names) }
+    read_both(edit twins, lines)
+  }
+}
