@@ -11,6 +11,7 @@ import ./forest { Cover, Extent, Forest, Id, Item, Node }
 import ./names { Label }
 import ./shared_list { SharedList }
 import ./terms { Direction, GapDescription, GapKind }
+import ./walk { Spot }
 
 // A sequence gets a new node whenever it's rebuilt, so anything that outlasts an edit holds a
 // label.
@@ -230,7 +231,6 @@ fn Layout.place(edit self, part: Placing) -> Id {
   leaf
 }
 
-// The range may be several stretches, if it has been placed before, so they're replaced with one.
 fn Layout.add_piece(edit self, source: Label, start: Int, end: Int) -> Id {
   require @node_of(source).in_source
   proved require @forest.has_no_strips()
@@ -238,6 +238,13 @@ fn Layout.add_piece(edit self, source: Label, start: Int, end: Int) -> Id {
   claim @has_sources_of(old self)
   claim @forest.has_no_strips()
 
+  // The range is usually within one stretch, and cutting that rebuilds only the path down to it.
+  first = walk.descend(@forest, Spot { id: @id_of(source), at: start })
+  if end - start <= walk.length_ahead(@forest, first) {
+    return @forest.add_piece(@cut_out(first.id, first.at, first.at + (end - start)))
+  }
+
+  // It may be several stretches, if it has been placed before, so they're replaced with one.
   (hole, unplaced) = @open_range(source, start, end)
   spec opened = @forest
   @release(unplaced)
@@ -248,6 +255,27 @@ fn Layout.add_piece(edit self, source: Label, start: Int, end: Int) -> Id {
 
   @fill(hole, stretch)
   @forest.add_piece(stretch)
+}
+
+// Makes a range of a stretch into a stretch of its own, which stays in its source.
+fn Layout.cut_out(edit self, stretch: Id, start: Int, end: Int) -> Id {
+  require @forest.node(stretch).shape is :stretch(none)
+  proved require @forest.has_no_strips()
+  claim @forest.trades(old @forest, [], [])
+  claim @has_sources_of(old self)
+
+  hole = @open(stretch)
+  spec opened = @forest
+  (rest, tail) = @cut(stretch, end)
+  (head, some(middle)) = @cut(rest, start) else panic("a piece has a position")
+  front = concat_optional(edit @forest, head, middle)
+  whole = concat_optional(edit @forest, front, tail)
+  proof if whole is some(strip) {
+    strip_exchanged(opened, @forest, hole.layers, stretch, strip)
+  }
+
+  @fill(hole, whole)
+  middle
 }
 
 // Takes a tree apart. Its pieces and scaffolds are then free to be placed again.
