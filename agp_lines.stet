@@ -17,6 +17,13 @@ data MarkLine { number: Int, span: Span }
 data PartLine { number: Int, span: Span, part: Part }
 
 fn parse_agp(text: Str) -> Document {
+  // No text can crash this.
+  claim never panics
+  claim if succeeds { knows_only_marked_gaps(result.objects, result.marks) }
+  claim if succeeds {
+    every _, lines in result.objects { cover_their_object(lines) }
+  }
+
   var document = Document {}, number = 0
   for line in text.trim_prefix("\u{feff}").split('\n') {
     number += 1
@@ -52,19 +59,13 @@ fn Document.add_line(edit self, number: Int, line: Str) {
   } else if not line.starts_with("#") {
     row.columns.truncate(9)
     row.check_size(9)
-    @add_part_line(PartLine { number, span: row.span(1), part: row.part() }, row.number(4))
+    span = row.span(1)
+    @add_part_line(PartLine { number, span, part: row.part(span.end - span.start) }, row.number(4))
   }
 }
 
 fn Document.add_part_line(edit self, take line: PartLine, part_number: Int) {
-  Span { name, start, end } = line.span
-  length = match line.part {
-    :piece(span, _) => span.end - span.start
-    :gap(length, _) | :described_gap(length, _, _) => length
-    :scaffold(_, _) => panic("a component is still a piece")
-  }
-
-  if length != end - start { fail AgpReason.lengths_disagree(end - start, length) }
+  Span { name, start, .. } = line.span
   if @objects.has(name) and name != @last_object { fail AgpReason.object_apart(name) }
   edit lines = @objects.get_or_insert(name, [])
   covered = lines.last()?.span.end else 0
@@ -100,9 +101,14 @@ fn Row.span(self, column: Int) -> Span {
   Span(@word(column), first - 1, last)
 }
 
-fn Row.part(self) -> Part {
+// Reads the part of a line that covers this many positions of its object.
+fn Row.part(self, length: Int) -> Part {
   letter: GapLetter = match @word(5) {
-    "A" | "D" | "F" | "G" | "O" | "P" | "W" => return :piece(@span(6), @orientation(9))
+    "A" | "D" | "F" | "G" | "O" | "P" | "W" => {
+      span = @span(6)
+      check_lengths_agree(length, span.end - span.start)
+      return :piece(span, @orientation(9))
+    }
     "N" => :n
     "U" => :u
     else => fail AgpReason.unknown_word(5)
@@ -115,7 +121,12 @@ fn Row.part(self) -> Part {
   }
 
   description = GapDescription { letter, gap_type: @word(7), has_linkage, evidence: @word(9) }
-  :described_gap(@number(6), :estimated, description)
+  check_lengths_agree(length, @number(6))
+  :described_gap(length, :estimated, description)
+}
+
+fn check_lengths_agree(in_object: Int, of_part: Int) {
+  if in_object != of_part { fail AgpReason.lengths_disagree(in_object, of_part) }
 }
 
 fn Row.orientation(self, column: Int) -> Direction {
@@ -123,5 +134,29 @@ fn Row.orientation(self, column: Int) -> Direction {
     "+" | "?" | "0" | "na" => :forward
     "-" => :reversed
     else => fail AgpReason.unknown_word(column)
+  }
+}
+
+// Each known gap has a mark with its own object, start and end.
+spec fn knows_only_marked_gaps(objects: Map<Text, List<PartLine>>, marks: [MarkLine]) -> Bool {
+  every _, lines in objects {
+    every line in lines {
+      if line.part is :gap(_, :known) | :described_gap(_, :known, _) {
+        any mark in marks { mark.span == line.span }
+      }
+    }
+  }
+}
+
+// There's no hole or overlap, so each part will be built at the position that its line gives.
+spec fn cover_their_object(lines: [PartLine]) -> Bool {
+  lines.size > 0 and every at, line in lines {
+    line.span.start == (if at == 0 { 0 } else { lines[at - 1].span.end })
+      and line.span.start < line.span.end
+      and line.span.end - line.span.start == match line.part {
+        :piece(span, _) => span.end - span.start
+        :gap(length, _) | :described_gap(length, _, _) => length
+        :scaffold(_, _) => 0
+      }
   }
 }
