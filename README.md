@@ -48,7 +48,7 @@ demo/main.stet is a longer program, which also spells a chromosome's bases and c
 ## The calls
 
 Positions count from 0, and a `Span` includes its start but not its end. Sources and scaffolds share
-one set of names. A call that's refused fails with a `Problem`.
+one set of names. A call that's refused fails with a `Problem`, or `read_agp` with an `AgpProblem`.
 
 | To build and edit | |
 |-|-|
@@ -77,6 +77,45 @@ the position to `split` first.
 | `length(span)`, `distance(one, other)` | Return `:exact(n)`, or `:uncertain(n)` if an estimated gap is involved. |
 | `sources()`, `scaffolds()`, `has`, `whole`, `level`, `parts`, `placement` | Describe what's there. |
 
+## AGP text
+
+| To load and save AGP 2.1 | |
+|-|-|
+| `read_agp(text)` | Adds the text's sources, and then its objects as scaffolds. |
+| `write_agp(:layered)` | Writes every scaffold, with a line for each of its own parts. |
+| `write_agp(:flat)` | Writes only the top scaffolds, spelled out in pieces of sources and gaps. |
+
+In the text, tabs separate columns, and positions count from 1 and include both ends. This is the
+layered text of `draft` above:
+
+```text
+##agp-version	2.1
+##source	a	1000
+##source	b	500
+##known-gap	chr	1	50
+s	1	900	1	W	a	1	900	+
+s	901	1000	2	N	100	scaffold	yes	unspecified
+s	1001	1500	3	W	b	1	500	-
+chr	1	50	1	N	50	scaffold	yes	unspecified
+chr	51	1550	2	W	s	1	1500	+
+```
+
+- **A source's length is never guessed.** Give it by a `##source` line, or by `add_source` before you
+  read. A component may be any source or whole scaffold of the assembly, or of any line of the text.
+- **A gap is read as estimated,** unless a `##known-gap` line matches its N line exactly.
+- Orientation `-` is reversed, and `+`, `?`, `0` and `na` are forward. A component's letter isn't kept.
+- Blank lines, other comments, columns after the ninth and a carriage return that ends a line are
+  ignored.
+- A text that's refused changes nothing. Its `AgpProblem` has a `reason`, and a `line` that's at fault.
+- Writing fails with `:unwritable(word)` if it would have to write a name, type or evidence that's
+  empty, begins with #, or holds a tab, carriage return or newline.
+
+Each gap has a `GapDescription`: its letter, type, linkage and evidence. A `:gap` has the default,
+which is N, scaffold, yes, unspecified. To give another, among parts or as a joint, write
+`:described_gap(50, :known, GapDescription { gap_type: "telomere", has_linkage: false, evidence: "na" })`.
+`parts` lists a gap as a `:described_gap` unless its description is the default, so match both cases.
+A known gap can't have the letter `:u`.
+
 ## What it costs
 
 An edit, a distance or a position takes time that grows with the logarithm of the number of parts,
@@ -90,10 +129,14 @@ each part. Revisions share their memory, and these costs hold for each branch to
   through every level above it. At 8,000 levels, carrying the top scaffold down took 2 s. `join`
   adds no level.
 - **A name that's no longer used is never freed,** and takes about 100 bytes. It can be used again.
+  Nor is a description, though the gaps that have the same one share it.
 
 With 3 billion positions in a million pieces, building took 3 s and about 600 MB. Then an edit took
 about 40 µs, carrying a position about 6 µs, and keeping a revision after each edit about 45 KB.
 test/large.stet prints the times.
+
+Writing 200,000 pieces as AGP took about 0.3 s, and reading them 0.8 s, or 3.5 s if they were all cut
+from one source. test/large_agp.stet prints those times.
 
 ## What's proved
 
@@ -131,6 +174,15 @@ between any two (lift_meaning.stet):
 - No edit removes or resizes a source.
 - An edit that's refused changes nothing.
 
+**Reading AGP** (agp_lines.stet, and the claims on `Assembly`):
+
+- A text that's refused changes nothing. One that's read removes or resizes no source, and the rules
+  above still hold, so it places no position twice.
+- Taking a text apart into its lines never panics. Each object that it gives is covered from its first
+  position without hole or overlap, by lines whose two lengths agree. It takes a gap as known only if
+  it has read a mark with that gap's object, start and end. That each column is read as the right
+  value, and that the scaffolds are then built as the lines say and without a panic, is only tested.
+
 ## What's checked at run time
 
 The steps that change a tree check most of their preconditions on every call, such as that no
@@ -141,7 +193,11 @@ itself, they leave open that the call panics, but not that it returns with items
 ## What's only tested
 
 - That each edit makes the arrangement that you asked for, which includes just which items `insert`,
-  `remove`, `replace` and `add_scaffold` place or free, and what happens to gaps.
+  `remove`, `replace` and `add_scaffold` place or free, and what happens to gaps and their
+  descriptions.
+- All of writing AGP. That what's written is read back the same, and so that an estimated gap is never
+  read back as known.
+- That a text is refused only when it should be, and the reason and line that are given.
 - That an edit is refused only when it should be, and which problem a refused call gives.
 - That each segment is as long as it can be.
 - Features: whether one is whole, broken or lost, and its fragments.
@@ -154,3 +210,6 @@ itself, they leave open that the call panics, but not that it returns with items
 The tests compare random histories with a model that spells out every position (tests/model.tests).
 The model also says which problems are true of an edit, and what each feature should become. Some
 histories are scaled up until their scaffolds reach the longest that an Int can count.
+
+The revisions of those histories are also written as AGP and read back. Their texts are shuffled and
+damaged, and compared with a plain reader that finds every line at fault (tests/agp_model.tests).
