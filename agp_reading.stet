@@ -5,13 +5,30 @@ part of scaffolds
 pub fn Assembly.read_agp(edit self, text: Str) fails AgpProblem {
   document = parse_agp(text)
   var draft = @revision()  // So that a text that's refused changes nothing.
-  for source in document.sources { draft.declare(source) }
-  for name, lines in document.objects { draft.reserve(name, lines[0].number) }
-  for name in document.building_order() { draft.add_object(name, document.objects[name]) }
+  for source in document.sources {
+    invariant draft.keeps_sources_of(self)
+
+    draft.declare(source)
+  }
+
+  for name, lines in document.objects {
+    invariant draft.keeps_sources_of(self)
+
+    draft.reserve(name, lines[0].number)
+  }
+
+  for name in document.building_order() {
+    invariant draft.keeps_sources_of(self)
+
+    draft.add_object(name, document.objects[name])
+  }
+
   self = draft
 }
 
 fn Assembly.declare(edit self, source: SourceLine) {
+  claim @keeps_sources_of(old self)
+
   SourceLine { number, name, length } = source
   if @find_source(name) is some(id) {
     known = @node(id).length
@@ -26,6 +43,8 @@ fn Assembly.declare(edit self, source: SourceLine) {
 // Names are listed in the order that they were first used. So this gives an object its place in the
 // text's order, whenever it's built.
 fn Assembly.reserve(edit self, name: Str, line: Int) {
+  claim @keeps_sources_of(old self)
+
   @check_unused(name) catch problem { fail broken_at(line, problem) }
   _ = @names.add(name)
 }
@@ -55,6 +74,8 @@ fn Document.building_order(self) -> List<Text> {
 }
 
 fn Assembly.add_object(edit self, name: Str, lines: [PartLine]) {
+  claim @keeps_sources_of(old self)
+
   var parts = List<Part>()
   for line in lines {
     parts.push(@resolve(line.part) catch problem { fail broken_at(line.number, problem) })

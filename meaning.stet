@@ -51,6 +51,13 @@ spec fn Assembly.has_sources_of(self, before: Assembly) -> Bool {
   every name: Text { @source_length(name) == before.source_length(name) }
 }
 
+// Each source is still there, with the same length, though there may be new ones.
+spec fn Assembly.keeps_sources_of(self, before: Assembly) -> Bool {
+  every name: Text {
+    if before.source_length(name) is some(length) { @source_length(name) == length }
+  }
+}
+
 // The same items of the same sources are in scaffolds, so none has been lost or gained.
 spec fn Assembly.has_items_of(self, before: Assembly) -> Bool {
   @has_sources_of(before) and every item: Position { @places(item) == before.places(item) }
