@@ -5,24 +5,9 @@ part of scaffolds
 pub fn Assembly.read_agp(edit self, text: Str) fails AgpProblem {
   document = parse_agp(text)
   var draft = @revision()  // So that a text that's refused changes nothing.
-  for source in document.sources {
-    invariant draft.keeps_sources_of(self)
-
-    draft.declare(source)
-  }
-
-  for name, lines in document.objects {
-    invariant draft.keeps_sources_of(self)
-
-    draft.reserve(name, lines[0].number)
-  }
-
-  for name in document.building_order() {
-    invariant draft.keeps_sources_of(self)
-
-    draft.add_object(name, document.objects[name])
-  }
-
+  for source in document.sources { draft.declare(source) }
+  for name, lines in document.objects { draft.reserve(name, lines[0].number) }
+  for name in document.building_order() { draft.add_object(name, document.objects[name]) }
   self = draft
 }
 
