@@ -1,11 +1,10 @@
 # Notes
 
 ## Open questions about the spec
-- **Is `##source a 10`, with spaces in place of tabs, a declaration?** Taken as no. Only a line whose
-  first column is exactly `##source` or `##known-gap` is one of ours, and any other is a comment. So
-  a mark that's written with spaces leaves its gap estimated.
-- **Should reading refuse what writing would?** Taken as no. A source, type or evidence that begins
-  with # or has a carriage return inside it is read, and then the assembly can't be written.
+- **Should archive text mark a run whose longest gap is known, if another of its gaps is estimated?**
+  Taken as no, though the ticket says that a run is marked as its longest line would be. The mark
+  would have that estimate read back as known, and a distance across it as exact, against rules 4
+  and 9. So the line has the longest gap's columns, but it's marked only if the whole run is known.
 
 ## Rules that must always hold
 1. No position of a source is placed twice in a revision.
@@ -22,6 +21,9 @@
 9. A gap that was estimated is never read back as known.
 10. No text, however wrong, crashes the program or places a position twice, and a text that's refused
     changes nothing.
+11. Archive text can be read into an empty assembly. Each top scaffold then has the same length, and
+    every item is at the same position and faces the same way.
+12. In archive text, no object has two gap lines in a row, and every U line has the length 100.
 
 ## Other rules
 - A source, a piece, a gap and a scaffold each have at least one position. To get rid of a whole
@@ -60,4 +62,6 @@
 - A line of only whitespace is blank. A byte order mark at the start of the text is ignored, and
   so is the version line, whatever it says.
 - A gap's type and evidence may be any words, and a U gap may have any length.
+- Archive text is flat text in which each run of gap lines in an object is one line. That has their
+  total length, and the columns of the first of the longest. A U line that isn't then 100 long has N.
 - If a text has several faults, any one of them may be the one that's given.
