@@ -55,7 +55,7 @@
 ## Other rules of AGP text
 - Reading adds the text's sources and then its objects, each in the text's order. A name that the
   assembly has used before keeps its old place in the lists.
-- An object can't have the name of a source, or of a scaffold that the assembly already has.
+- An object can't have the name of a scaffold that the assembly already has.
 - A number is decimal digits with no sign, and has to fit in an Int.
 - A `##source` or `##known-gap` line has exactly its own columns, and may be anywhere in the text,
   even among an object's lines. A mark may be repeated.

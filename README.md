@@ -105,10 +105,13 @@ chr	51	1550	2	W	s	1	1500	+
 - **A gap is read as estimated,** unless a `##known-gap` line matches its N line exactly.
 - Orientation `-` is reversed, and `+`, `?`, `0` and `na` are forward. A component's letter isn't kept.
 - Blank lines, other comments, columns after the ninth and a carriage return that ends a line are
-  ignored.
+  ignored. A `##source` or `##known-gap` line with spaces in place of tabs is an ordinary comment, so
+  it declares no source and marks no gap.
+- An object can't have the name of a source, even of its own contig. Rename one before you read.
 - A text that's refused changes nothing. Its `AgpProblem` has a `reason`, and a `line` that's at fault.
 - Writing fails with `:unwritable(word)` if it would have to write a name, type or evidence that's
-  empty, begins with #, or holds a tab, carriage return or newline.
+  empty, begins with #, or holds a tab, carriage return or newline. Reading may accept a word that
+  writing would refuse, such as the gap type `#odd`.
 
 Each gap has a `GapDescription`: its letter, type, linkage and evidence. A `:gap` has the default,
 which is N, scaffold, yes, unspecified. To give another, among parts or as a joint, write

@@ -1,7 +1,9 @@
 // Builds what an AGP text says, by the same calls that a user would make.
 part of scaffolds
 
-// Adds a text's sources, and then its objects as scaffolds.
+// Adds a text's sources, and then its objects as scaffolds. An object can't have the name of a
+// source, even of its own contig. A `##source` or `##known-gap` line with spaces in place of tabs
+// is an ordinary comment. This may accept a word that `write_agp` would refuse.
 pub fn Assembly.read_agp(edit self, text: Str) fails AgpProblem {
   document = parse_agp(text)
   var draft = @revision()  // So that a text that's refused changes nothing.
