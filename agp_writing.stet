@@ -6,6 +6,9 @@ pub type AgpForm =
   | layered
   // Only the top scaffolds, spelled out in pieces of sources and gaps.
   | flat
+  // As flat, but each run of gaps is one line, and a U line that isn't 100 long is written with N.
+  // That line is described as the run's longest is, and marked as known only if the whole run is.
+  | archive
 
 // Writes every source, then a mark for each known gap, and then the scaffolds.
 pub fn Assembly.write_agp(self, form: AgpForm) -> Text fails Problem {
@@ -17,18 +20,16 @@ pub fn Assembly.write_agp(self, form: AgpForm) -> Text fails Problem {
   for name in @scaffolds() {
     parts = match form {
       :layered => @parts(name)
-      :flat if @node_named(name).parent is none => @flat_parts(name)
-      :flat => continue
+      :flat | :archive if @node_named(name).parent is not none => continue
+      :flat => @flat_parts(name)
+      :archive => archive_parts(@flat_parts(name))
     }
 
     var at = 0
     for index, part in parts {
       (length, columns) = @columns_for(part)
       place = "{writable(name)}\t{at + 1}\t{at + length}"
-      if part is :gap(_, :known) | :described_gap(_, :known, _) {
-        comments.add("##known-gap\t{place}\n")
-      }
-
+      if is_known_gap(part) { comments.add("##known-gap\t{place}\n") }
       objects.add("{place}\t{index + 1}\t{columns}\n")
       at += length
     }
@@ -60,6 +61,8 @@ fn turned(part: Part) -> Part {
     :gap(_, _) | :described_gap(_, _, _) => part
   }
 }
+
+fn is_known_gap(part: Part) -> Bool { part is :gap(_, :known) | :described_gap(_, :known, _) }
 
 // Returns a part's length, and the last five columns of its line.
 fn Assembly.columns_for(self, part: Part) -> (Int, Text) {

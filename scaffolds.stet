@@ -7,7 +7,7 @@
 pub module
 
 part problem, placing, lift, edits, joins, distance, features, meaning, lift_meaning, lemmas, laws
-part agp_problem, agp_lines, agp_reading, agp_writing
+part agp_problem, agp_lines, agp_reading, agp_writing, agp_archive
 
 import graph
 import ./core/forest { Forest, Id, Item, Node }

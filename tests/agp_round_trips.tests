@@ -67,13 +67,16 @@ test "any words that can be written are read back as they were" (
   bad = words.filter(
     word => word.get(0) is none | some('#') or word.bytes.any(byte => byte is '\t' | '\r' | '\n')
   )
-  text = assembly.write_agp(each(AgpForm.all)) catch problem {
+  form = each(AgpForm.all)
+  text = assembly.write_agp(form) catch problem {
     expect problem is :unwritable(word) and bad.has(word)
     return
   }
 
   expect bad == []
-  expect cells_of(read_back(text).parts(scaffold)) == cells_of(parts)
+  letter = if form is :archive { :n } else { description.letter }  // The gap isn't 100 long.
+  expect cells_of(read_back(text).parts(scaffold))
+    == cells_of([parts[0], :described_gap(2, kind, GapDescription { ..description, letter })])
 }
 
 test "spaces, marks and unusual line breaks are ordinary in a word" {
