@@ -6,19 +6,50 @@ const unknown_gap_length = 100
 
 // Takes an object's flat parts, and makes one gap of each run of gaps.
 fn archive_parts(flat: [Part]) -> List<Part> {
+  // An archive has nothing to object to.
+  claim every at in 1..result.size { not (is_gap(result[at - 1]) and is_gap(result[at])) }
+  claim every part in result { is_allowed_if_u(part) }
+
+  // Nothing moves, and no estimate is passed off as known.
+  claim total_length(result) == total_length(flat)
+  claim pieces_with_starts(result) == pieces_with_starts(flat)
+  claim if has_real_lengths(flat) {
+    every position: Int {
+      if is_estimated_at(flat, position) { is_estimated_at(result, position) }
+    }
+  }
+
   var parts = List<Part>(), run_start = 0
   for at, part in flat {
+    invariant 0 <= run_start <= at and every n in run_start..at { is_gap(flat[n]) }
+    invariant parts.size == 0 or not is_gap(parts[parts.size - 1])
+    invariant every n in 1..parts.size { not (is_gap(parts[n - 1]) and is_gap(parts[n])) }
+    invariant every done in parts { is_allowed_if_u(done) }
+    invariant total_length(parts) == total_length(flat[..run_start])
+    invariant pieces_with_starts(parts) == pieces_with_starts(flat[..at])
+    invariant if has_real_lengths(flat) {
+      every position: Int {
+        if is_estimated_at(flat[..run_start], position) { is_estimated_at(parts, position) }
+      }
+    }
+
     if part is :gap(_, _) | :described_gap(_, _, _) { continue }
+    proof estimates_within(flat, run_start, at)
     if run_start < at { parts.push(merged_gap(flat[run_start..at])) }
     parts.push(part)
     run_start = at + 1
   }
 
+  proof estimates_within(flat, run_start, flat.size)
   if run_start < flat.size { parts.push(merged_gap(flat[run_start..])) }
   parts
 }
 
 fn merged_gap(run: [Part]) -> Part {
+  claim is_gap(result) and is_allowed_if_u(result)
+  claim length_of(result) == total_length(run)
+  claim if run.any(part => is_estimated(part)) { is_estimated(result) }
+
   length = run.sum(gap_length)
   longest = run.max_by(gap_length) else panic("a run has a gap")  // The first, if there's a tie.
   var description = if longest is :described_gap(_, _, own) { own } else { GapDescription {} }
@@ -33,4 +64,58 @@ fn gap_length(part: Part) -> Int {
     :gap(length, _) | :described_gap(length, _, _) => length
     else => panic("a run has only gaps")
   }
+}
+
+spec fn is_gap(part: Part) -> Bool { part is :gap(_, _) | :described_gap(_, _, _) }
+
+spec fn is_estimated(part: Part) -> Bool {
+  part is :gap(_, :estimated) | :described_gap(_, :estimated, _)
+}
+
+spec fn is_allowed_if_u(part: Part) -> Bool {
+  if part is :described_gap(length, _, description) and description.letter is :u { length == 100 }
+}
+
+// Flat parts include no scaffolds.
+spec fn length_of(part: Part) -> Int {
+  match part {
+    :piece(span, _) => span.end - span.start
+    :gap(length, _) | :described_gap(length, _, _) => length
+    :scaffold(_, _) => 0
+  }
+}
+
+spec fn total_length(parts: [Part]) -> Int { parts.sum(part => length_of(part)) }
+
+spec fn has_real_lengths(parts: [Part]) -> Bool {
+  every part in parts { length_of(part) > 0 }
+}
+
+// Each part that isn't a gap, with the position where it starts.
+spec fn pieces_with_starts(parts: [Part]) -> [(Int, Part)] {
+  last = parts.last() else return []
+  before = parts[..parts.size - 1]
+  pieces_with_starts(before) + if is_gap(last) { [] } else { [(total_length(before), last)] }
+}
+
+spec fn is_estimated_at(parts: [Part], position: Int) -> Bool {
+  last = parts.last() else return false
+  before = parts[..parts.size - 1]
+  is_estimated_at(before, position)
+    or (is_estimated(last) and total_length(before) <= position < total_length(parts))
+}
+
+// What a run adds to the estimated positions is within the run, and comes from one of its gaps.
+proof fn estimates_within(parts: [Part], start: Int, end: Int) {
+  require 0 <= start <= end <= parts.size
+  claim if has_real_lengths(parts) {
+    total_length(parts[..start]) <= total_length(parts[..end]) and every position: Int {
+      if is_estimated_at(parts[..end], position) and not is_estimated_at(parts[..start], position) {
+        total_length(parts[..start]) <= position < total_length(parts[..end])
+          and parts[start..end].any(part => is_estimated(part))
+      }
+    }
+  }
+
+  if start < end { estimates_within(parts, start, end - 1) }
 }
