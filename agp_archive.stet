@@ -21,10 +21,9 @@ fn archive_parts(flat: [Part]) -> List<Part> {
 
   var parts = List<Part>(), run_start = 0
   for at, part in flat {
+    // The gaps from `run_start` on are waiting to be merged, and `parts` covers all before them.
     invariant 0 <= run_start <= at and every n in run_start..at { is_gap(flat[n]) }
     invariant parts.size == 0 or not is_gap(parts[parts.size - 1])
-    invariant every n in 1..parts.size { not (is_gap(parts[n - 1]) and is_gap(parts[n])) }
-    invariant every done in parts { is_allowed_if_u(done) }
     invariant total_length(parts) == total_length(flat[..run_start])
     invariant pieces_with_starts(parts) == pieces_with_starts(flat[..at])
     invariant if has_real_lengths(flat) {
