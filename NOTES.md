@@ -62,6 +62,4 @@
 - A line of only whitespace is blank. A byte order mark at the start of the text is ignored, and
   so is the version line, whatever it says.
 - A gap's type and evidence may be any words, and a U gap may have any length.
-- Archive text is flat text in which each run of gap lines in an object is one line. That has their
-  total length, and the columns of the first of the longest. A U line that isn't then 100 long has N.
 - If a text has several faults, any one of them may be the one that's given.

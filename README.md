@@ -84,6 +84,7 @@ the position to `split` first.
 | `read_agp(text)` | Adds the text's sources, and then its objects as scaffolds. |
 | `write_agp(:layered)` | Writes every scaffold, with a line for each of its own parts. |
 | `write_agp(:flat)` | Writes only the top scaffolds, spelled out in pieces of sources and gaps. |
+| `write_agp(:archive)` | Writes the flat text as an archive wants it, with one line for each run of gaps. |
 
 In the text, tabs separate columns, and positions count from 1 and include both ends. This is the
 layered text of `draft` above:
@@ -119,6 +120,17 @@ which is N, scaffold, yes, unspecified. To give another, among parts or as a joi
 `parts` lists a gap as a `:described_gap` unless its description is the default, so match both cases.
 A known gap can't have the letter `:u`.
 
+**Archive text** is the flat text with two changes, made in this order. The assembly doesn't change.
+
+1. Gap lines that are next to each other in one object become one line, of their total length. It has
+   the letter, type, linkage and evidence of the longest, or of the first in the object if several are
+   longest. It's marked as known **only if every one of them is,** since one estimate makes the total
+   an estimate.
+2. A U line whose length isn't 100 is written with N.
+
+Part numbers count the lines that are written, and a gap at an object's start or end stays. A word
+that isn't written, such as the type of a run's shorter gap, is never refused.
+
 ## What it costs
 
 An edit, a distance or a position takes time that grows with the logarithm of the number of parts,
@@ -139,7 +151,8 @@ about 40 µs, carrying a position about 6 µs, and keeping a revision after each
 test/large.stet prints the times.
 
 Writing 200,000 pieces as AGP took about 0.3 s, and reading them 0.8 s, or 3.5 s if they were all cut
-from one source. test/large_agp.stet prints those times.
+from one source. Archive text takes about as long as flat text. test/large_agp.stet prints those
+times.
 
 ## What's proved
 
@@ -186,6 +199,13 @@ between any two (lift_meaning.stet):
   it has read a mark with that gap's object, start and end. That each column is read as the right
   value, and that the scaffolds are then built as the lines say and without a panic, is only tested.
 
+**Merging gaps for an archive** (agp_archive.stet). These are proved of the step that turns an object's
+flat parts into its archive parts. Listing the flat parts, and writing the lines, are only tested.
+
+- No two gaps are left in a row, and every U gap has the length 100.
+- The object has the same length, and the same pieces, at the same positions and facing the same way.
+- A position that was in an estimated gap is still in one, given that no part is empty.
+
 ## What's checked at run time
 
 The steps that change a tree check most of their preconditions on every call, such as that no
@@ -198,8 +218,9 @@ itself, they leave open that the call panics, but not that it returns with items
 - That each edit makes the arrangement that you asked for, which includes just which items `insert`,
   `remove`, `replace` and `add_scaffold` place or free, and what happens to gaps and their
   descriptions.
-- All of writing AGP. That what's written is read back the same, and so that an estimated gap is never
-  read back as known.
+- The rest of writing AGP, which includes the description that a merged gap gets, and that a run of
+  known gaps stays known. That what's written is read back the same, and so that an estimated gap is
+  never read back as known.
 - That a text is refused only when it should be, and the reason and line that are given.
 - That an edit is refused only when it should be, and which problem a refused call gives.
 - That each segment is as long as it can be.
@@ -216,3 +237,5 @@ histories are scaled up until their scaffolds reach the longest that an Int can 
 
 The revisions of those histories are also written as AGP and read back. Their texts are shuffled and
 damaged, and compared with a plain reader that finds every line at fault (tests/agp_model.tests).
+Their archive text is compared with flat text that's mended line by line
+(tests/agp_archive_model.tests).
