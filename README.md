@@ -151,8 +151,8 @@ about 40 µs, carrying a position about 6 µs, and keeping a revision after each
 test/large.stet prints the times.
 
 Writing 200,000 pieces as AGP took about 0.3 s, and reading them 0.8 s, or 3.5 s if they were all cut
-from one source. Archive text takes about as long as flat text. test/large_agp.stet prints those
-times.
+from one source. Archive text takes about as long as flat text. test/large_agp.stet and
+test/large_archive.stet print those times.
 
 ## What's proved
 

@@ -60,27 +60,6 @@ fn nest() -> Assembly {
   assembly
 }
 
-// Each piece is followed by two U gaps, and the scaffold ends with 200,000 gaps that all differ.
-fn runs() -> Assembly {
-  var assembly = Assembly.new(), parts = List<Part>()
-  for n in 0..piece_count {
-    parts.push(new_piece(edit assembly, n))
-    for evidence in ["map", "strobe"] {
-      parts.push(:described_gap(100, :estimated, GapDescription { letter: :u, evidence }))
-    }
-  }
-
-  for n in 1..=piece_count {
-    parts.push(:described_gap(n, :known, GapDescription { evidence: "survey{n}" }))
-  }
-
-  assembly.add_scaffold("all", parts)
-  text = assembly.write_agp(:archive)
-  check(text.count("\tN\t") == piece_count, "each run has one line")
-  check(not text.contains("\tU\t") and not text.contains("##known-gap"), "none is U or known")
-  assembly
-}
-
 fn round_trip(shape: Str, assembly: Assembly) {
   for form in AgpForm.all {
     start = Clock.monotonic()
@@ -120,6 +99,5 @@ fn main() {
   round_trip("4,000 scaffolds in 20 chromosomes", genome())
   round_trip("one source in one scaffold", strip())
   round_trip("scaffolds nested 200,000 deep", nest())
-  round_trip("600,000 gaps in runs", runs())
   refuse_ring()
 }
