@@ -156,8 +156,9 @@ test/large_archive.stet print those times.
 
 ## What's proved
 
-These hold whatever edits were made, for any call that returns. They're proved of the calls that you
-make, with their names, spans and segments.
+These hold whatever edits were made, for any call that ends without a panic. They're about the
+assembly as it stands. It's only tested that an edit or a text builds what you asked for: each piece
+in its place and direction, and each gap in its place and of its kind.
 
 **Carrying,** by `up`, `down`, `across`, `Lift.range` and `Lift.position`, within a revision or
 between any two (lift_meaning.stet):
@@ -179,39 +180,41 @@ between any two (lift_meaning.stet):
   down to a source.
 - Two positions have a distance exactly when one top scaffold holds both, and it's how far apart they
   are there. A length or a distance is marked uncertain exactly when it includes a position of an
-  estimated gap. That edits keep each gap where you put it, and of the kind that you gave it, is only
-  tested.
+  estimated gap.
 
 **Edits** (meaning.stet):
 
 - After `flip`, `move`, `split` or `join`, or `dissolve` of a scaffold that's in a larger one, the top
-  scaffolds hold the same items as before. None is lost, and none is gained. Which scaffold has each
-  item, and where, is only tested.
+  scaffolds between them hold the same items as before. None is lost, and none is gained.
 - No edit removes or resizes a source.
 - An edit that's refused changes nothing.
 
 **Reading AGP** (agp_lines.stet, and the claims on `Assembly`):
 
-- A text that's refused changes nothing. One that's read removes or resizes no source, and the rules
-  above still hold, so it places no position twice.
-- Taking a text apart into its lines never panics. Each object that it gives is covered from its first
-  position without hole or overlap, by lines whose two lengths agree. It takes a gap as known only if
-  it has read a mark with that gap's object, start and end. That each column is read as the right
-  value, and that the scaffolds are then built as the lines say and without a panic, is only tested.
+- A text that's refused changes nothing.
+- No text removes or resizes a source, or places a position twice.
 
-**Merging gaps for an archive** (agp_archive.stet). These are proved of the step that turns an object's
-flat parts into its archive parts. Listing the flat parts, and writing the lines, are only tested.
+Reading parses the text, and then builds the scaffolds. The next three are proved only of parsing.
+It's only tested that parsing skips no line and reads each column rightly, and that building follows
+the lines and doesn't panic.
+
+- No text makes parsing panic.
+- An object's lines leave no hole and don't overlap, and each is as long as its component or gap.
+- A gap is taken as known only if a `##known-gap` line has its object, start and end.
+
+**Writing for an archive** (agp_archive.stet). This lists an object's pieces and gaps, merges the gaps,
+and writes the lines. These are proved only of the merging. That the list is right, with no empty
+part, and that the lines are written rightly, is only tested.
 
 - No two gaps are left in a row, and every U gap has the length 100.
 - The object has the same length, and the same pieces, at the same positions and facing the same way.
-- A position that was in an estimated gap is still in one, given that no part is empty.
+- A position that was in an estimated gap is still in one.
 
 ## What's checked at run time
 
-The steps that change a tree check most of their preconditions on every call, such as that no
-sequence has a new one's name, and that what's being cut is still in a sequence. The proofs about
-edits rely on those checks. So if a bug let a bad edit through, such as a move of a range into
-itself, they leave open that the call panics, but not that it returns with items lost.
+An edit checks its own steps on every call, for example that a new name isn't in use, and the proofs
+about edits rely on those checks. So if a bug let a bad edit through, such as a move of a range into
+itself, the call might panic. It couldn't return with a proved rule broken.
 
 ## What's only tested
 
