@@ -2,7 +2,17 @@ import scaffolds { AgpProblem, Assembly, GapDescription }
 import ./sample { piece }
 
 // Makes a text of lines in which a space stands for a tab.
-pub fn agp(lines: [Text]) -> Text { lines.map(line => line.replace(" ", "\t") + "\n").join("") }
+pub fn agp(lines: [Text], ending: Str = "\n") -> Text {
+  lines.map(line => line.replace(" ", "\t") + ending).join("")
+}
+
+pub fn three_sources() -> Assembly {
+  var assembly = Assembly.new()
+  assembly.add_source("a", 400)
+  assembly.add_source("b", 300)
+  assembly.add_source("c", 200)
+  assembly
+}
 
 // A chromosome of a telomere and one smaller scaffold, which has this name.
 pub fn chromosome(inner: Str = "s") -> Assembly {
