@@ -1,4 +1,5 @@
-// Reads the texts of random histories, with their objects in any order and with mistakes in them.
+// Reads the texts of random histories, with their objects in any order, with any line endings and
+// with mistakes in them.
 import random { Rng }
 import scaffolds { Assembly }
 import ./agp_model { read_plainly }
@@ -7,6 +8,7 @@ import ./histories { Twins, history, pick }
 import ./model { Model, cells_of }
 
 const odd_words: List<Text> = ["", "#", "##source", "##known-gap", "0", "-", "N", "U", "no", "new"]
+const endings: List<Text> = ["\n", "\r", "\r\n"]
 
 fn lines_of(assembly: Assembly) -> List<Text> {
   assembly.write_agp(:layered).lines().map(line => line.replace("\t", " "))
@@ -49,15 +51,34 @@ fn damage(edit rng: Rng, edit lines: List<Text>, names: [Text]) {
   }
 }
 
-// Reads a text into both, and expects them to agree.
-fn read_both(edit twins: Twins, lines: [Text]) {
+// Makes a text of the lines, with one kind of ending or a mix. The last line may have none.
+fn with_any_endings(edit rng: Rng, lines: [Text]) -> Text {
+  kinds = if rng.chance(0.5) { endings } else { [pick(edit rng, endings)] }
+  var text = ""
+  for at, line in lines {
+    text.add(agp([line], ""))
+    if at == lines.size - 1 and rng.chance(0.5) { break }
+    ending = pick(edit rng, kinds)
+
+    // A newline can't end an empty line here, since it would be part of the ending before it.
+    text.add(if ending == "\n" and text.ends_with("\r") { "\r\n" } else { ending })
+  }
+
+  text
+}
+
+// Gives the model the lines and the assembly a text of them, and expects the two to agree.
+fn read_both(edit rng: Rng, edit twins: Twins, lines: [Text]) {
   (faults, model) = read_plainly(twins.model, lines)
+  text = with_any_endings(edit rng, lines)
   if not faults.is_empty() {
-    expect (lines, faults.has(refusal(twins.assembly, agp(lines)).line)) == (lines, true)
+    problem = refusal(twins.assembly, text)
+    expect (lines, faults.has(problem.line)) == (lines, true)
+    expect problem == refusal(twins.assembly, agp(lines))
     return
   }
 
-  twins.assembly.read_agp(agp(lines))
+  twins.assembly.read_agp(text)
   twins.model = model
   expect model.is_sound()
   expect twins.assembly.sources() == model.sources.keys()
@@ -81,8 +102,8 @@ test "a text is read as a plain reader reads it, or refused at a line that's at 
     }
 
     var twins = Twins { assembly: Assembly.new(), model: Model {} }
-    read_both(edit twins, earlier)
+    read_both(edit rng, edit twins, earlier)
     for _ in 0..rng.below(3) { damage(edit rng, edit lines, names) }
-    read_both(edit twins, lines)
+    read_both(edit rng, edit twins, lines)
   }
 }
