@@ -24,6 +24,8 @@
 11. Archive text can be read into an empty assembly. Each top scaffold then has the same length, and
     every item is at the same position and faces the same way.
 12. In archive text, no object has two gap lines in a row, and every U line has the length 100.
+13. Whichever line endings a text has, it's read as the same assembly, or it's refused for all of
+    them. No line is ever swallowed by the one before it.
 
 ## Other rules
 - A source, a piece, a gap and a scaffold each have at least one position. To get rid of a whole

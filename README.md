@@ -105,9 +105,10 @@ chr	51	1550	2	W	s	1	1500	+
   read. A component may be any source or whole scaffold of the assembly, or of any line of the text.
 - **A gap is read as estimated,** unless a `##known-gap` line matches its N line exactly.
 - Orientation `-` is reversed, and `+`, `?`, `0` and `na` are forward. A component's letter isn't kept.
-- Blank lines, other comments, columns after the ninth and a carriage return that ends a line are
-  ignored. A `##source` or `##known-gap` line with spaces in place of tabs is an ordinary comment, so
-  it declares no source and marks no gap.
+- A line ends at a newline, at a carriage return, or at a carriage return and then a newline, which are
+  one ending. A text may mix them, and line numbers count them all. Written lines end in a newline.
+- Blank lines, other comments and columns after the ninth are ignored. A `##source` or `##known-gap`
+  line with spaces in place of tabs is an ordinary comment, so it declares no source and marks no gap.
 - An object can't have the name of a source, even of its own contig. Rename one before you read.
 - A text that's refused changes nothing. Its `AgpProblem` has a `reason`, and a `line` that's at fault.
 - Writing fails with `:unwritable(word)` if it would have to write a name, type or evidence that's
@@ -238,7 +239,7 @@ The tests compare random histories with a model that spells out every position (
 The model also says which problems are true of an edit, and what each feature should become. Some
 histories are scaled up until their scaffolds reach the longest that an Int can count.
 
-The revisions of those histories are also written as AGP and read back. Their texts are shuffled and
-damaged, and compared with a plain reader that finds every line at fault (tests/agp_model.tests).
-Their archive text is compared with flat text that's mended line by line
+The revisions of those histories are also written as AGP and read back. Their texts are shuffled,
+damaged and given any line endings, and compared with a plain reader that finds every line at fault
+(tests/agp_model.tests). Their archive text is compared with flat text that's mended line by line
 (tests/agp_archive_model.tests).

@@ -24,17 +24,26 @@ fn parse_agp(text: Str) -> Document {
     every _, lines in result.objects { cover_their_object(lines) }
   }
 
-  var document = Document {}, number = 0
-  for line in text.trim_prefix("\u{feff}").split('\n') {
-    number += 1
-    document.add_line(number, line.trim_suffix("\r")) catch reason {
-      fail AgpProblem { line: number, reason }
-    }
+  var document = Document {}
+  for at, line in lines_of(text.trim_prefix("\u{feff}")) {
+    number = at + 1
+    document.add_line(number, line) catch reason { fail AgpProblem { line: number, reason } }
   }
 
   // A mark may come before its gap or after it, so every gap is estimated until now.
   for mark in document.marks { make_known(edit document.objects, mark) }
   document
+}
+
+// A line ends at a newline, at a carriage return, or at the two together. `Str.lines` won't do,
+// since it reads past a carriage return that's alone.
+fn lines_of(text: Str) -> List<Str> {
+  var lines = List<Str>()
+  for up_to_newline in text.split('\n') {
+    for line in up_to_newline.trim_suffix("\r").split('\r') { lines.push(line) }
+  }
+
+  lines
 }
 
 fn make_known(edit objects: Map<Text, List<PartLine>>, mark: MarkLine) {

@@ -22,3 +22,8 @@ test "line numbers count every kind of ending" {
   text = "#one\r\n#two\r#three\n\r" + agp(["s 1 400 1 X a 1 400 +"], "")
   expect refusal(three_sources(), text) == AgpProblem { line: 5, reason: :unknown_word(5) }
 }
+
+test "a carriage return in the middle of a word ends the line there" {
+  expect refusal(three_sources(), agp(["t 1 2 1 N 2 x\ry yes unspecified"]))
+    == AgpProblem { line: 1, reason: :wrong_column_count(9) }
+}

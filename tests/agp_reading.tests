@@ -70,11 +70,10 @@ test "layered text gives the same lengths and distances when it's read back" {
 }
 
 test "a word that writing would refuse may be read" {
-  word = each("#odd", "x\ry")
   var assembly = Assembly.new()
-  assembly.read_agp(agp(["t 1 2 1 N 2 {word} yes unspecified"]))
-  expect assembly.parts("t") == [:described_gap(2, :estimated, GapDescription { gap_type: word })]
-  expect assembly.write_agp(:layered) fails :unwritable(word)
+  assembly.read_agp(agp(["t 1 2 1 N 2 #odd yes unspecified"]))
+  expect assembly.parts("t") == [:described_gap(2, :estimated, GapDescription { gap_type: "#odd" })]
+  expect assembly.write_agp(:layered) fails :unwritable("#odd")
 }
 
 test "an empty text changes nothing" {
