@@ -85,6 +85,35 @@ test "of the longest gaps, the first in the object describes the run" {
   expect second_line(assembly) == "chr 301 380 2 N 80 scaffold yes map"
 }
 
+test "removing a contig doesn't link the one that had no linkage to it" {
+  var assembly = after_reading(text_of([]))
+  assembly.add_scaffold("s", [
+    piece("a", 0, 400),
+    gap(100, "U scaffold yes map"),
+    piece("b", 0, 300),
+    gap(100, "U contig no na"),
+    piece("c", 0, 200),
+  ])
+  assembly.remove(Span("s", 500, 800))
+  expect assembly.write_agp(:archive) == text_of([
+    "s 1 400 1 W a 1 400 +",
+    "s 401 600 2 N 200 contig no na",
+    "s 601 800 3 W c 1 200 +",
+  ])
+}
+
+test "if some gaps have no linkage, the first of the longest of those describes the run" {
+  var assembly = between_contigs([
+    gap(20, "N contig no na"),
+    gap(500, "N scaffold yes map"),
+    gap(30, "N repeat no na"),
+    gap(30, "N centromere no na"),
+  ])
+  expect second_line(assembly) == "s 401 980 2 N 580 repeat no na"
+  assembly.add_scaffold("chr", [:scaffold("s", :reversed)])
+  expect second_line(assembly) == "chr 301 880 2 N 580 centromere no na"
+}
+
 test "a run of known gaps has one mark, and is read back as known" {
   text = between_contigs([
     gap(30, "N heterochromatin no na", :known),
