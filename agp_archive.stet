@@ -10,14 +10,10 @@ fn archive_parts(flat: [Part]) -> List<Part> {
   claim every at in 1..result.size { not (is_gap(result[at - 1]) and is_gap(result[at])) }
   claim every part in result { is_allowed_if_u(part) }
 
-  // Nothing moves, and no estimate is passed off as known.
+  // Nothing moves, no estimate is passed off as known, and no linkage is made up.
   claim total_length(result) == total_length(flat)
   claim pieces_with_starts(result) == pieces_with_starts(flat)
-  claim if has_real_lengths(flat) {
-    every position: Int {
-      if is_estimated_at(flat, position) { is_estimated_at(result, position) }
-    }
-  }
+  claim if has_real_lengths(flat) { keeps_doubts(flat, result) }
 
   var parts = List<Part>(), run_start = 0
   for at, part in flat {
@@ -26,20 +22,16 @@ fn archive_parts(flat: [Part]) -> List<Part> {
     invariant parts.size == 0 or not is_gap(parts[parts.size - 1])
     invariant total_length(parts) == total_length(flat[..run_start])
     invariant pieces_with_starts(parts) == pieces_with_starts(flat[..at])
-    invariant if has_real_lengths(flat) {
-      every position: Int {
-        if is_estimated_at(flat[..run_start], position) { is_estimated_at(parts, position) }
-      }
-    }
+    invariant if has_real_lengths(flat) { keeps_doubts(flat[..run_start], parts) }
 
     if part is :gap(_, _) | :described_gap(_, _, _) { continue }
-    proof estimates_within(flat, run_start, at)
+    proof doubts_within(flat, run_start, at)
     if run_start < at { parts.push(merged_gap(flat[run_start..at])) }
     parts.push(part)
     run_start = at + 1
   }
 
-  proof estimates_within(flat, run_start, flat.size)
+  proof doubts_within(flat, run_start, flat.size)
   if run_start < flat.size { parts.push(merged_gap(flat[run_start..])) }
   parts
 }
@@ -47,7 +39,9 @@ fn archive_parts(flat: [Part]) -> List<Part> {
 fn merged_gap(run: [Part]) -> Part {
   claim is_gap(result) and is_allowed_if_u(result)
   claim length_of(result) == total_length(run)
-  claim if run.any(part => is_estimated(part)) { is_estimated(result) }
+  claim every doubt: Doubt {
+    if run.any(part => has_doubt(part, doubt)) { has_doubt(result, doubt) }
+  }
 
   length = run.sum(gap_length)
   longest = run.max_by(gap_length) else panic("a run has a gap")  // The first, if there's a tie.
@@ -67,8 +61,14 @@ fn gap_length(part: Part) -> Int {
 
 spec fn is_gap(part: Part) -> Bool { part is :gap(_, _) | :described_gap(_, _, _) }
 
-spec fn is_estimated(part: Part) -> Bool {
-  part is :gap(_, :estimated) | :described_gap(_, :estimated, _)
+// What a gap may warn of: that its length is only an estimate, or that nothing links its two sides.
+spec type Doubt = estimated | unlinked
+
+spec fn has_doubt(part: Part, doubt: Doubt) -> Bool {
+  match doubt {
+    :estimated => part is :gap(_, :estimated) | :described_gap(_, :estimated, _)
+    :unlinked => part is :described_gap(_, _, description) and not description.has_linkage
+  }
 }
 
 spec fn is_allowed_if_u(part: Part) -> Bool {
@@ -97,24 +97,36 @@ spec fn pieces_with_starts(parts: [Part]) -> [(Int, Part)] {
   pieces_with_starts(before) + if is_gap(last) { [] } else { [(total_length(before), last)] }
 }
 
-spec fn is_estimated_at(parts: [Part], position: Int) -> Bool {
+spec fn has_doubt_at(parts: [Part], position: Int, doubt: Doubt) -> Bool {
   last = parts.last() else return false
   before = parts[..parts.size - 1]
-  is_estimated_at(before, position)
-    or (is_estimated(last) and total_length(before) <= position < total_length(parts))
+  has_doubt_at(before, position, doubt)
+    or (has_doubt(last, doubt) and total_length(before) <= position < total_length(parts))
 }
 
-// What a run adds to the estimated positions is within the run, and comes from one of its gaps.
-proof fn estimates_within(parts: [Part], start: Int, end: Int) {
+// Each position that was in a gap with a doubt is still in a gap with that doubt.
+spec fn keeps_doubts(before: [Part], after: [Part]) -> Bool {
+  every doubt: Doubt {
+    every position: Int {
+      if has_doubt_at(before, position, doubt) { has_doubt_at(after, position, doubt) }
+    }
+  }
+}
+
+// What a run adds to the positions in doubt is within the run, and comes from one of its gaps.
+proof fn doubts_within(parts: [Part], start: Int, end: Int) {
   require 0 <= start <= end <= parts.size
   claim if has_real_lengths(parts) {
-    total_length(parts[..start]) <= total_length(parts[..end]) and every position: Int {
-      if is_estimated_at(parts[..end], position) and not is_estimated_at(parts[..start], position) {
-        total_length(parts[..start]) <= position < total_length(parts[..end])
-          and parts[start..end].any(part => is_estimated(part))
+    total_length(parts[..start]) <= total_length(parts[..end]) and every doubt: Doubt {
+      every position: Int {
+        if has_doubt_at(parts[..end], position, doubt)
+            and not has_doubt_at(parts[..start], position, doubt) {
+          total_length(parts[..start]) <= position < total_length(parts[..end])
+            and parts[start..end].any(part => has_doubt(part, doubt))
+        }
       }
     }
   }
 
-  if start < end { estimates_within(parts, start, end - 1) }
+  if start < end { doubts_within(parts, start, end - 1) }
 }

@@ -94,6 +94,10 @@ fn check_archive(assembly: Assembly) {
         :gap(:known, _) => expect after[at] is :gap(_, _)
         else => expect after[at] == cell
       }
+
+      if cell is :gap(_, GapDescription { has_linkage: false, .. }) {
+        expect after[at] is :gap(_, GapDescription { has_linkage: false, .. })
+      }
     }
   }
 }
@@ -113,6 +117,7 @@ test "archive text keeps its rules with long runs, in nested scaffolds" (seed: u
       Part.described_gap(pick(edit rng, [1, 25, 49, 50, 50, 100]), kind, GapDescription {
         letter: if kind is :estimated and rng.chance(0.7) { :u } else { :n },
         gap_type: if rng.chance(0.5) { "contig" } else { "scaffold" },
+        has_linkage: rng.chance(0.7),
       })
     })
 
