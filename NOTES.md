@@ -1,10 +1,7 @@
 # Notes
 
 ## Open questions about the spec
-- **Should archive text mark a run whose longest gap is known, if another of its gaps is estimated?**
-  Taken as no, though the ticket says that a run is marked as its longest line would be. The mark
-  would have that estimate read back as known, and a distance across it as exact, against rules 4
-  and 9. So the line has the longest gap's columns, but it's marked only if the whole run is known.
+None.
 
 ## Rules that must always hold
 1. No position of a source is placed twice in a revision.
@@ -26,6 +23,7 @@
 12. In archive text, no object has two gap lines in a row, and every U line has the length 100.
 13. Whichever line endings a text has, it's read as the same assembly, or it's refused for all of
     them. No line is ever swallowed by the one before it.
+14. Archive text never says that there's linkage across a position whose gap had none.
 
 ## Other rules
 - A source, a piece, a gap and a scaffold each have at least one position. To get rid of a whole

@@ -124,13 +124,14 @@ A known gap can't have the letter `:u`.
 **Archive text** is the flat text with two changes, made in this order. The assembly doesn't change.
 
 1. Gap lines that are next to each other in one object become one line, of their total length. It has
-   the letter, type, linkage and evidence of the longest, or of the first in the object if several are
-   longest. It's marked as known **only if every one of them is,** since one estimate makes the total
-   an estimate.
+   the letter, type, linkage and evidence of one of them. **If any have the linkage no, it's one of
+   those,** and otherwise it's any of them. Among those it's the longest, or the first in the object if
+   several are longest. The line is marked as known **only if every gap of the run is,** since one
+   estimate makes the total an estimate.
 2. A U line whose length isn't 100 is written with N.
 
 Part numbers count the lines that are written, and a gap at an object's start or end stays. A word
-that isn't written, such as the type of a run's shorter gap, is never refused.
+that isn't written, such as the type of a gap that wasn't chosen, is never refused.
 
 ## What it costs
 
@@ -210,6 +211,7 @@ part, and that the lines are written rightly, is only tested.
 - No two gaps are left in a row, and every U gap has the length 100.
 - The object has the same length, and the same pieces, at the same positions and facing the same way.
 - A position that was in an estimated gap is still in one.
+- A position that was in a gap with no linkage is still in one.
 
 ## What's checked at run time
 
@@ -222,9 +224,9 @@ itself, the call might panic. It couldn't return with a proved rule broken.
 - That each edit makes the arrangement that you asked for, which includes just which items `insert`,
   `remove`, `replace` and `add_scaffold` place or free, and what happens to gaps and their
   descriptions.
-- The rest of writing AGP, which includes the description that a merged gap gets, and that a run of
-  known gaps stays known. That what's written is read back the same, and so that an estimated gap is
-  never read back as known.
+- The rest of writing AGP, which includes which gap describes a run, and that a run of known gaps
+  stays known, and a run of linked gaps linked. That what's written is read back the same, and so that
+  an estimated gap is never read back as known.
 - That a text is refused only when it should be, and the reason and line that are given.
 - That an edit is refused only when it should be, and which problem a refused call gives.
 - That each segment is as long as it can be.

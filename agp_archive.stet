@@ -44,11 +44,14 @@ fn merged_gap(run: [Part]) -> Part {
   }
 
   length = run.sum(gap_length)
-  longest = run.max_by(gap_length) else panic("a run has a gap")  // The first, if there's a tie.
-  var description = if longest is :described_gap(_, _, own) { own } else { GapDescription {} }
+
+  // One gap with no linkage leaves the run's two sides unlinked, so it outranks any longer gap that
+  // has linkage. Of those that tie, this takes the first.
+  chosen = run.max_by(gap => (is_unlinked_gap(gap), gap_length(gap))) else panic("a run has a gap")
+  var description = if chosen is :described_gap(_, _, own) { own } else { GapDescription {} }
   if length != unknown_gap_length { description.letter = :n }
 
-  // One estimate makes the total an estimate, even if the longest gap is known.
+  // One estimate makes the total an estimate, even if the chosen gap is known.
   :described_gap(length, if run.all(is_known_gap) { :known } else { :estimated }, description)
 }
 
@@ -57,6 +60,10 @@ fn gap_length(part: Part) -> Int {
     :gap(length, _) | :described_gap(length, _, _) => length
     else => panic("a run has only gaps")
   }
+}
+
+fn is_unlinked_gap(part: Part) -> Bool {
+  part is :described_gap(_, _, GapDescription { has_linkage: false, .. })
 }
 
 spec fn is_gap(part: Part) -> Bool { part is :gap(_, _) | :described_gap(_, _, _) }

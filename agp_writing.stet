@@ -7,7 +7,8 @@ pub type AgpForm =
   // Only the top scaffolds, spelled out in pieces of sources and gaps.
   | flat
   // As flat, but each run of gaps is one line, and a U line that isn't 100 long is written with N.
-  // That line is described as the run's longest is, and marked as known only if the whole run is.
+  // That line is described as the run's longest gap with no linkage is, or if there's none, as its
+  // longest is. It's marked as known only if the whole run is.
   | archive
 
 // Writes every source, then a mark for each known gap, and then the scaffolds.

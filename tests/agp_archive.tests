@@ -61,17 +61,19 @@ test "two U gaps that meet when a contig is removed are one N line" {
 }
 
 test "a run may cross the edge of a smaller scaffold, which stays as it was" {
+  (outer, merged) =
+    each(("contig no na", "contig no na"), ("scaffold yes map", "scaffold yes paired-ends;map"))
   text = text_of([
     "s 1 200 1 N 200 scaffold yes paired-ends;map",
     "s 201 500 2 W b 1 300 -",
     "chr 1 500 1 W s 1 500 -",
-    "chr 501 600 2 U 100 contig no na",
+    "chr 501 600 2 U 100 {outer}",
     "chr 601 800 3 W c 1 200 +",
   ])
   assembly = after_reading(text)
   expect assembly.write_agp(:archive) == text_of([
     "chr 1 300 1 W b 1 300 +",
-    "chr 301 600 2 N 300 scaffold yes paired-ends;map",
+    "chr 301 600 2 N 300 {merged}",
     "chr 601 800 3 W c 1 200 +",
   ])
 
@@ -79,10 +81,17 @@ test "a run may cross the edge of a smaller scaffold, which stays as it was" {
 }
 
 test "of the longest gaps, the first in the object describes the run" {
+  var assembly = between_contigs([gap(40, "N repeat yes strobe"), gap(40, "N scaffold yes map")])
+  expect second_line(assembly) == "s 401 480 2 N 80 repeat yes strobe"
+  assembly.add_scaffold("chr", [:scaffold("s", :reversed)])
+  expect second_line(assembly) == "chr 301 380 2 N 80 scaffold yes map"
+}
+
+test "a gap with no linkage describes the run, whether it's first or last" {
   var assembly = between_contigs([gap(40, "N contig no na"), gap(40, "N scaffold yes map")])
   expect second_line(assembly) == "s 401 480 2 N 80 contig no na"
   assembly.add_scaffold("chr", [:scaffold("s", :reversed)])
-  expect second_line(assembly) == "chr 301 380 2 N 80 scaffold yes map"
+  expect second_line(assembly) == "chr 301 380 2 N 80 contig no na"
 }
 
 test "removing a contig doesn't link the one that had no linkage to it" {
@@ -142,29 +151,41 @@ test "a run with any estimated gap has no mark, even if its longest gap is known
   expect after_reading(text).distance(Position("a", 399), Position("b", 0)) == :uncertain(81)
 }
 
-fn around_an_edge(last_length: Int) -> Assembly {
+fn around_an_edge(last_gap: Part) -> Assembly {
   var assembly = after_reading(text_of([]))
   assembly.add_scaffold("s", [piece("a", 0, 400), gap(30, "U scaffold yes map")])
   assembly.add_scaffold("chr", [
     :scaffold("s", :forward),
     gap(30, "U scaffold yes map"),
-    gap(last_length, "N contig no na"),
+    last_gap,
     piece("b", 0, 300),
   ])
   assembly
 }
 
 test "the longest is chosen among the flat lines, and U stays only if the total is 100" {
-  expect around_an_edge(40)
-    .write_agp(:flat)
-    .contains(agp(["chr 401 460 2 U 60 scaffold yes map", "chr 461 500 3 N 40 contig no na"]))
-  expect around_an_edge(40).write_agp(:archive) == text_of([
+  assembly = around_an_edge(gap(40, "N scaffold yes paired-ends"))
+  expect assembly.write_agp(:flat).contains(agp([
+    "chr 401 460 2 U 60 scaffold yes map",
+    "chr 461 500 3 N 40 scaffold yes paired-ends",
+  ]))
+  expect assembly.write_agp(:archive) == text_of([
     "chr 1 400 1 W a 1 400 +",
     "chr 401 500 2 U 100 scaffold yes map",
     "chr 501 800 3 W b 1 300 +",
   ])
 
-  expect second_line(around_an_edge(41)) == "chr 401 501 2 N 101 scaffold yes map"
+  expect second_line(around_an_edge(gap(41, "N scaffold yes paired-ends")))
+    == "chr 401 501 2 N 101 scaffold yes map"
+}
+
+test "a shorter gap with no linkage gives the run its letter too" {
+  expect second_line(around_an_edge(gap(40, "N contig no na")))
+    == "chr 401 500 2 N 100 contig no na"
+  expect second_line(around_an_edge(gap(41, "N contig no na")))
+    == "chr 401 501 2 N 101 contig no na"
+  expect second_line(around_an_edge(gap(40, "U contig no na")))
+    == "chr 401 500 2 U 100 contig no na"
 }
 
 test "a run stops at the end of its object, and a gap at either end stays" {
@@ -189,6 +210,9 @@ test "only a word that archive text would hold is refused" {
 
   long_odd = between_contigs([gap(20, "N #odd yes unspecified"), :gap(10, :estimated)])
   expect long_odd.write_agp(each(:flat, :archive)) fails :unwritable("#odd")
+
+  unlinked_odd = between_contigs([gap(10, "N #odd no na"), :gap(20, :estimated)])
+  expect unlinked_odd.write_agp(:archive) fails :unwritable("#odd")
 }
 
 test "a run may be as long as an Int can count" {

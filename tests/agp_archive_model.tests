@@ -46,8 +46,10 @@ fn mended(flat: Str) -> Text {
   }
 
   for run in runs {
-    var longest = run[0]
-    for line in run {
+    unlinked = run.filter(line => line.is_gap() and line.columns[3] == "no")
+    choices = if unlinked.is_empty() { run } else { unlinked }
+    var longest = choices[0]
+    for line in choices {
       if line.length() > longest.length() { longest = line }
     }
 
