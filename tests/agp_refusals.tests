@@ -1,5 +1,6 @@
 import scaffolds { AgpProblem, AgpReason, Assembly, Span }
-import ./agp_sample { agp, chromosome, refusal }
+import ./agp_sample { agp, chromosome, refusal, three_sources }
+import ./sample { piece }
 
 // Returns the reason that a text is refused, and expects its last line to be at fault.
 fn reason_for(lines: [Text]) -> AgpReason {
@@ -131,4 +132,32 @@ test "an object that's named after its own source is refused for its name" {
 test "a refusal says what's wrong in words" {
   expect "{refusal(chromosome(), agp(["", "t 1 1 1 W z 1 1 +"]))}"
     == "line 2: no sequence is named z"
+}
+
+test "a range in the words counts from 1, but one in the reason still counts from 0" {
+  problem = refusal(three_sources(), agp(["s 1 100 1 W a 302 401 +"]))
+  expect "{problem}" == "line 1: a:302-401 isn't a range of a"
+  expect "{problem.reason}" == "a:302-401 isn't a range of a"
+  :breaks_rule(broken) = problem.reason else panic("only building can refuse it")
+  expect broken == :out_of_range(Span("a", 301, 401))
+}
+
+test "the same piece is refused in words that count from 0, if it isn't from a text" {
+  var assembly = three_sources()
+  assembly.add_scaffold("s", [piece("a", 301, 401)]) catch problem {
+    expect "{problem}" == "a:301..401 isn't a range of a"
+  }
+
+  expect not assembly.has("s")
+}
+
+test "what's placed twice is numbered as the text numbers it" {
+  var assembly = three_sources()
+  expect "{refusal(assembly, agp(["s 1 100 1 W a 1 100 +", "s 101 201 2 W a 100 200 +"]))}"
+    == "line 2: a:100-100 is already placed"
+
+  assembly.add_scaffold("s", [piece("b", 0, 300)])
+  assembly.add_scaffold("t", [:scaffold("s", :forward)])
+  expect "{refusal(assembly, agp(["x 1 300 1 W s 1 300 +"]))}"
+    == "line 1: s:1-300 is already placed"
 }
