@@ -1,7 +1,7 @@
 // Reads the texts of random histories, with their objects in any order, with any line endings and
 // with mistakes in them.
 import random { Rng }
-import scaffolds { Assembly }
+import scaffolds { AgpProblem, Assembly }
 import ./agp_model { read_plainly }
 import ./agp_sample { agp, refusal }
 import ./histories { Twins, history, pick }
@@ -67,6 +67,24 @@ fn with_any_endings(edit rng: Rng, lines: [Text]) -> Text {
   text
 }
 
+// Any range in a message is of the component on the line at fault, and is numbered as that line
+// numbers it. It's all of the line's range, unless it's the part that's placed twice.
+fn check_ranges(problem: AgpProblem, line: Str) {
+  columns = line.split(' ').list()
+  for word in "{problem.reason}".words() {
+    (name, some(range)) = word.cut(':') else continue
+    expect name == columns[5]
+    if problem.reason is :breaks_rule(:already_placed(twice)) {
+      (first, last) = (twice.start + 1, twice.end)
+      expect range == "{first}-{last}"
+      expect (columns[6].to_int(), columns[7].to_int()) is (some(low), some(high))
+        and low <= first <= last <= high
+    } else {
+      expect range == "{columns[6]}-{columns[7]}"
+    }
+  }
+}
+
 // Gives the model the lines and the assembly a text of them, and expects the two to agree.
 fn read_both(edit rng: Rng, edit twins: Twins, lines: [Text]) {
   (faults, model) = read_plainly(twins.model, lines)
@@ -75,6 +93,7 @@ fn read_both(edit rng: Rng, edit twins: Twins, lines: [Text]) {
     problem = refusal(twins.assembly, text)
     expect (lines, faults.has(problem.line)) == (lines, true)
     expect problem == refusal(twins.assembly, agp(lines))
+    check_ranges(problem, lines[problem.line - 1])
     return
   }
 
