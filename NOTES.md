@@ -24,6 +24,7 @@ None.
 13. Whichever line endings a text has, it's read as the same assembly, or it's refused for all of
     them. No line is ever swallowed by the one before it.
 14. Archive text never says that there's linkage across a position whose gap had none.
+15. A range in the message for a refused text is numbered as the text would number it.
 
 ## Other rules
 - A source, a piece, a gap and a scaffold each have at least one position. To get rid of a whole

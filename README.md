@@ -111,6 +111,8 @@ chr	51	1550	2	W	s	1	1500	+
   line with spaces in place of tabs is an ordinary comment, so it declares no source and marks no gap.
 - An object can't have the name of a source, even of its own contig. Rename one before you read.
 - A text that's refused changes nothing. Its `AgpProblem` has a `reason`, and a `line` that's at fault.
+  When either the problem or its reason is put in words, a range counts from 1 and includes both ends,
+  as in "line 1: a:302-401 isn't a range of a". A `Span` that you take out of the reason counts from 0.
 - Writing fails with `:unwritable(word)` if it would have to write a name, type or evidence that's
   empty, begins with #, or holds a tab, carriage return or newline. Reading may accept a word that
   writing would refuse, such as the gap type `#odd`.
@@ -227,7 +229,7 @@ itself, the call might panic. It couldn't return with a proved rule broken.
 - The rest of writing AGP, which includes which gap describes a run, and that a run of known gaps
   stays known, and a run of linked gaps linked. That what's written is read back the same, and so that
   an estimated gap is never read back as known.
-- That a text is refused only when it should be, and the reason and line that are given.
+- That a text is refused only when it should be, and the reason, line and words that are given.
 - That an edit is refused only when it should be, and which problem a refused call gives.
 - That each segment is as long as it can be.
 - Features: whether one is whole, broken or lost, and its fragments.

@@ -25,7 +25,8 @@ pub type AgpReason =
   | unmatched_mark
   // The assembly or an earlier line has this source, with this other length.
   | source_has_length(Text, Int)
-  // The line breaks a rule for building scaffolds. Its spans count from 0, as every Span does.
+  // The line breaks a rule for building scaffolds. Its spans count from 0, as every Span does, but
+  // in words they're numbered as the text would number them.
   | breaks_rule(Problem)
 
 AgpReason is Shown {
@@ -44,7 +45,10 @@ AgpReason is Shown {
       :wrong_part_number(expected) => "its part number should be {expected}"
       :unmatched_mark => "it doesn't match an N line of this text exactly"
       :source_has_length(name, length) => "the source {name} already has the length {length}"
-      :breaks_rule(problem) => "{problem}"
+      :breaks_rule(problem) => problem.in_words(agp_range_text)
     }
   }
 }
+
+// Counts from 1 and includes both ends, as the text does.
+fn agp_range_text(span: Span) -> Text { "{span.name}:{i128(span.start) + 1}-{span.end}" }

@@ -29,25 +29,28 @@ pub type Problem =
   | unwritable(Text)
 
 Problem is Shown {
-  fn text(self) -> Text {
-    match self {
-      :unknown_name(name) => "no sequence is named {name}"
-      :name_taken(name) => "a sequence is already named {name}"
-      :not_a_source(name) => "{name} is a scaffold, so it can only be placed whole"
-      :not_a_scaffold(name) => "{name} is a source, not a scaffold"
-      :out_of_range(span) => "{span} isn't a range of {span.name}"
-      :no_such_position(position) => "{position.name} has no position {position.at}"
-      :bad_length(length) => "a length has to be at least 1, but this one is {length}"
-      :known_gap_is_u => "a known gap can't have the letter U"
-      :already_placed(span) => "{span} is already placed"
-      :would_be_empty(name) => "{name} would be left empty"
-      :would_contain_itself(name) => "{name} would be put inside itself"
-      :not_separate(first, second) => "{first} and {second} aren't separate scaffolds"
-      :inside_scaffold(cut) =>
-        "the edit would cut {cut.name}, which has to be split at {cut.at} first"
-      :too_long => "a scaffold would have more than {Int.max_value()} positions"
-      :source_differs(name) => "the revisions have different lengths for the source {name}"
-      :unwritable(word) => "\"{word}\" can't be written as a column of AGP"
-    }
+  fn text(self) -> Text { @in_words(span => "{span}") }
+}
+
+// The caller says how to write a range, since AGP text numbers its positions differently.
+fn Problem.in_words(self, range_text: fn(Span) -> Text) -> Text {
+  match self {
+    :unknown_name(name) => "no sequence is named {name}"
+    :name_taken(name) => "a sequence is already named {name}"
+    :not_a_source(name) => "{name} is a scaffold, so it can only be placed whole"
+    :not_a_scaffold(name) => "{name} is a source, not a scaffold"
+    :out_of_range(span) => "{range_text(span)} isn't a range of {span.name}"
+    :no_such_position(position) => "{position.name} has no position {position.at}"
+    :bad_length(length) => "a length has to be at least 1, but this one is {length}"
+    :known_gap_is_u => "a known gap can't have the letter U"
+    :already_placed(span) => "{range_text(span)} is already placed"
+    :would_be_empty(name) => "{name} would be left empty"
+    :would_contain_itself(name) => "{name} would be put inside itself"
+    :not_separate(first, second) => "{first} and {second} aren't separate scaffolds"
+    :inside_scaffold(cut) =>
+      "the edit would cut {cut.name}, which has to be split at {cut.at} first"
+    :too_long => "a scaffold would have more than {Int.max_value()} positions"
+    :source_differs(name) => "the revisions have different lengths for the source {name}"
+    :unwritable(word) => "\"{word}\" can't be written as a column of AGP"
   }
 }

@@ -161,3 +161,7 @@ test "what's placed twice is numbered as the text numbers it" {
   expect "{refusal(assembly, agp(["x 1 300 1 W s 1 300 +"]))}"
     == "line 1: s:1-300 is already placed"
 }
+
+test "any range can be put in words, even at the limits of an Int" (span: Span) {
+  expect "{AgpReason.breaks_rule(:out_of_range(span))}".ends_with("isn't a range of {span.name}")
+}
