@@ -139,7 +139,9 @@ that isn't written, such as the type of a gap that wasn't chosen, is never refus
 
 An edit, a distance or a position takes time that grows with the logarithm of the number of parts,
 for each level that it passes through. Carrying a range, and placing or freeing parts, take that for
-each part. Revisions share their memory, and these costs hold for each branch too.
+each part. A feature costs what its own range does, and that logarithm again for each of its gaps,
+however many gaps lie at that place in the other revision. Revisions share their memory, and these
+costs hold for each branch too.
 
 - **A cut stays, even after its edit is undone.** `parts` lists the two sides as one, but they still
   cost as two. After 100,000 flips at random positions were each flipped back, carrying the one
@@ -152,7 +154,8 @@ each part. Revisions share their memory, and these costs hold for each branch to
 
 With 3 billion positions in a million pieces, building took 3 s and about 600 MB. Then an edit took
 about 40 µs, carrying a position about 6 µs, and keeping a revision after each edit about 45 KB.
-test/large.stet prints the times.
+test/large.stet prints the times. Carrying a short feature onto a run of 200,000 gaps took about 1 µs
+(test/large_gap_runs.stet).
 
 Writing 200,000 pieces as AGP took about 0.3 s, and reading them 0.8 s, or 3.5 s if they were all cut
 from one source. Archive text takes about as long as flat text. test/large_agp.stet and

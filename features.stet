@@ -62,12 +62,5 @@ fn Lift.bridge(self, last: Feature, next: Feature, way: Direction) -> Feature? {
 
 fn Assembly.has_items(self, span: Span) -> Bool {
   id = @layout.id_of(@find(span.name) else panic("the span is one that was found"))
-  var at = span.start
-  while at < span.end {
-    leaf = walk.descend(@layout.forest, Spot { id, at })
-    if @node(leaf.id).shape is not :gap(_, _) { return true }
-    at += walk.length_ahead(@layout.forest, leaf)
-  }
-
-  false
+  walk.has_items(@layout.forest, Range { id, start: span.start, end: span.end })
 }

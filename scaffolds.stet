@@ -14,7 +14,7 @@ import ./core/forest { Forest, Id, Item, Node }
 import ./core/layout { Layout, Placing }
 import ./core/names { Label, Names }
 import ./core/terms
-import ./core/walk { Goal, Site, Spot }
+import ./core/walk { Goal, Range, Site, Spot }
 
 pub type Direction = terms.Direction
 pub type GapKind = terms.GapKind

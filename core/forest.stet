@@ -33,6 +33,8 @@ pub data Node {
   length: Int,
   // Whether the node belongs to a source, and not to a scaffold. A tree never has both kinds.
   in_source: Bool = false,
+  // Whether any of the node's positions is an item, and not in a gap.
+  has_items: Bool = false,
   // How many of the node's positions are in estimated gaps.
   estimated: Int = 0,
   // How many sequences deep the node goes, counting itself.
@@ -83,7 +85,7 @@ pub fn Forest.add_stretch(edit self, length: Int, origin: ProofOnly<Item>) -> Id
   claim (old self).stretch(result) is none and @stretch(result)?.is_placed == false
   claim @has_other_stretches_of(old self, result) and @places_same_items(old self)
 
-  @slots.store(Node { shape: :stretch(none), length, in_source: true, origin })
+  @slots.store(Node { shape: :stretch(none), length, in_source: true, has_items: true, origin })
 }
 
 pub fn Forest.add_gap(edit self, length: Int, kind: GapKind, description: Label? = none) -> Id {
@@ -108,7 +110,8 @@ pub fn Forest.add_piece(edit self, stretch: Id) -> Id {
   claim @strip(result) is none
   claim @has_other_stretches_of(old self, stretch) and @places_also(old self, stretch)
 
-  piece = @slots.store(Node { shape: :piece(stretch), length: @node(stretch).length })
+  piece =
+    @slots.store(Node { shape: :piece(stretch), length: @node(stretch).length, has_items: true })
   @slots.set_shape(stretch, :stretch(piece))
   piece
 }
@@ -152,6 +155,7 @@ pub fn Forest.link(edit self, left: Id, right: Id) -> Id {
     shape: :pair(left, right),
     length: first.length + second.length,
     in_source: first.in_source,
+    has_items: first.has_items or second.has_items,
     estimated: first.estimated + second.estimated,
     depth: max(first.depth, second.depth),
     height: max(first.height, second.height) + 1,
@@ -199,6 +203,7 @@ pub fn Forest.wrap(edit self, cover: Cover, body: Id) -> Id {
     shape: :sequence(cover.label, body),
     length: contents.length,
     in_source: contents.in_source,
+    has_items: contents.has_items,
     estimated: contents.estimated,
     depth: contents.depth + 1,
     direction: cover.direction,
@@ -268,6 +273,7 @@ pub spec fn is_sound(nodes: [Node], id: Int) -> Bool {
   if node.shape is :vacant(_) { return node.parent is none and node.length == 0 }
   node.length >= 1 and match node.shape {
     :stretch(twin) => node.in_source
+      and node.has_items
       and node.depth == 0
       and node.estimated == 0
       and if twin is some(piece) {
@@ -276,6 +282,7 @@ pub spec fn is_sound(nodes: [Node], id: Int) -> Bool {
         true
       }
     :piece(stretch) => not node.in_source
+      and node.has_items
       and node.depth == 0
       and node.estimated == 0
       and stretch < nodes.size
@@ -283,16 +290,19 @@ pub spec fn is_sound(nodes: [Node], id: Int) -> Bool {
       and nodes[stretch].shape is :stretch(some(back))
       and back == id
     :gap(kind, _) => not node.in_source
+      and not node.has_items
       and node.depth == 0
       and node.estimated == if kind is :estimated { node.length } else { 0 }
     :pair(left, right) => left != right
       and is_child(nodes, left, id)
       and is_child(nodes, right, id)
       and node.length == nodes[left].length + nodes[right].length
+      and node.has_items == (nodes[left].has_items or nodes[right].has_items)
       and node.estimated == nodes[left].estimated + nodes[right].estimated
       and node.depth == max(nodes[left].depth, nodes[right].depth)
     :sequence(_, body) => is_child(nodes, body, id)
       and node.length == nodes[body].length
+      and node.has_items == nodes[body].has_items
       and node.estimated == nodes[body].estimated
       and node.depth == nodes[body].depth + 1
     :vacant(_) => true

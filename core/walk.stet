@@ -253,3 +253,40 @@ fn estimated_behind(forest: Forest, start: Spot) -> Int {
   if leaf.shape is :gap(:estimated, _) { count += leaf.length - length_ahead(forest, spot) }
   count
 }
+
+// Some positions of a node, counted as a Spot's is.
+pub data Range { id: Id, start: Int, end: Int }
+
+// Whether any position of a range is an item, and not in a gap. This only enters the nodes that an
+// end of the range cuts, so it takes no longer than descending to those two ends.
+pub fn has_items(forest: Forest, whole: Range) -> Bool {
+  var pending: List<Range> = [whole]
+  while pending.pop() is some(Range { id, start, end }) {
+    node = forest.node(id)
+    if start == end or not node.has_items { continue }
+    if end - start == node.length { return true }
+    match node.shape {
+      :sequence(_, body) => pending.push(child_range(forest, body, start, end))
+      :pair(left, right) => {
+        middle = forest.node(left).length
+        if start < middle {
+          pending.push(child_range(forest, left, start, min(end, middle)))
+        }
+
+        if middle < end {
+          pending.push(child_range(forest, right, max(start, middle) - middle, end - middle))
+        }
+      }
+      else => return true
+    }
+  }
+
+  false
+}
+
+// Converts a range from a parent's view of a node to the node's own counting.
+fn child_range(forest: Forest, id: Id, start: Int, end: Int) -> Range {
+  node = forest.node(id)
+  if node.direction is :forward { return Range { id, start, end } }
+  Range { id, start: node.length - end, end: node.length - start }
+}

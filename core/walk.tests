@@ -45,3 +45,10 @@ test "a gap is carried between the scaffolds that share it" {
     == Run { landing: :found(in_outer), length: 8 }
   expect carry(forest, in_outer, :level(1)).landing == :found(Spot { id: inner, at: 0 })
 }
+
+test "a range has items exactly if it has a position of the piece" {
+  Sample { forest, outer, .. } = sample()
+  start = each(0..=11)
+  end = each(start..=11)
+  expect has_items(forest, Range { id: outer, start, end }) == (max(start, 3) < min(end, 9))
+}
