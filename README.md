@@ -235,11 +235,12 @@ itself, the call might panic. It couldn't return with a proved rule broken.
 - That a text is refused only when it should be, and the reason, line and words that are given.
 - That an edit is refused only when it should be, and which problem a refused call gives.
 - That each segment is as long as it can be.
-- Features: whether one is whole, broken or lost, and its fragments.
+- Features: whether one is whole, broken or lost, and its fragments. Only one step of that is proved:
+  the search that says whether a range has any item (core/walk.stet).
 - The calls that describe what's there, such as `parts` and `placement`.
 - That later edits leave a kept revision alone.
 - That the trees stay balanced, and that the memory for an edit grows only with the logarithm of the
-  number of parts.
+  number of parts. That a feature's time does too, for the gaps that it's carried onto.
 - That calls end, and don't panic.
 
 The tests compare random histories with a model that spells out every position (tests/model.tests).

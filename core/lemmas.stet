@@ -201,6 +201,106 @@ proof fn count_finds_estimates(forest: Forest, id: Id, first: Int, last: Int) {
   }
 }
 
+// A child shows an item in a range exactly if its parent does there. `offset` is where it starts.
+proof fn child_shows_alike(
+  forest: Forest,
+  parent: Id,
+  child: Id,
+  offset: Int,
+  start: Int,
+  end: Int,
+) {
+  require parent < forest.nodes().size, child < forest.nodes().size
+  require 0 <= start <= end <= forest.nodes()[child].length
+  require 0 <= offset, offset + forest.nodes()[child].length <= forest.nodes()[parent].length
+  require match forest.nodes()[parent].shape {
+    :sequence(_, body) => child == body and offset == 0
+    :pair(left, right) =>
+      (child == left and offset == 0) or (child == right and offset == forest.nodes()[left].length)
+    else => false
+  }
+
+  claim shows_an_item(forest, Range { id: parent, start: offset + start, end: offset + end })
+    == shows_an_item(forest, child_range(forest, child, start, end))
+
+  prove every at in offset + start..offset + end {
+    gap_at(forest, Site { id: parent, at }) == gap_at(forest, in_child(forest, child, at - offset))
+  }
+
+  spec seen = child_range(forest, child, start, end)
+  prove every at in seen.start..seen.end {
+    gap_at(forest, Site { id: child, at })
+      == gap_at(forest, Site { id: parent, at: offset + in_child(forest, child, at).at })
+  }
+}
+
+// A range shows an item exactly if its share of one of the node's children does.
+proof fn items_are_below(forest: Forest, range: Range) {
+  require is_inside(forest, range)
+
+  spec (start, end) = (range.start, range.end)
+  claim shows_an_item(forest, range) == match forest.nodes()[range.id].shape {
+    :sequence(_, body) => shows_an_item(forest, child_range(forest, body, start, end))
+    :pair(left, right) => {
+      middle = forest.nodes()[left].length
+      (start < middle and shows_an_item(forest, child_range(forest, left, start, min(end, middle))))
+        or (middle < end
+          and shows_an_item(
+            forest,
+            child_range(forest, right, max(start, middle) - middle, end - middle),
+          ))
+    }
+    :gap(_, _) => false
+    else => start < end
+  }
+
+  match forest.nodes()[range.id].shape {
+    :sequence(_, body) => child_shows_alike(forest, range.id, body, 0, start, end)
+    :pair(left, right) => {
+      middle = forest.nodes()[left].length
+      if start < middle {
+        child_shows_alike(forest, range.id, left, 0, start, min(end, middle))
+      }
+
+      if middle < end {
+        child_shows_alike(
+          forest,
+          range.id,
+          right,
+          middle,
+          max(start, middle) - middle,
+          end - middle,
+        )
+      }
+    }
+    :gap(_, _) => {}
+    else => {
+      prove gap_at(forest, Site { id: range.id, at: start }) is none
+    }
+  }
+}
+
+// A node's flag says whether any of its positions is an item.
+proof fn flag_finds_items(forest: Forest, id: Id) {
+  require id < forest.nodes().size
+  decreases rank(forest, id)
+
+  spec node = forest.nodes()[id]
+  claim if node.length > 0 {
+    node.has_items == shows_an_item(forest, Range { id, start: 0, end: node.length })
+  }
+
+  items_are_below(forest, Range { id, start: 0, end: node.length })
+  match node.shape {
+    :sequence(_, body) => flag_finds_items(forest, body)
+    :pair(left, right) => {
+      flag_finds_items(forest, left)
+      flag_finds_items(forest, right)
+    }
+    else => {}
+  }
+}
+
 proof fn step_runs_under(forest: Forest, high: Spot, low: Spot) {
   require is_step(forest, high, low)
   claim runs_under(forest, low, high)

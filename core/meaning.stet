@@ -140,6 +140,15 @@ pub spec fn crosses_estimate(forest: Forest, id: Id, first: Int, last: Int) -> B
   any at in first..=last { gap_at(forest, Site { id, at }) == :estimated }
 }
 
+pub spec fn is_inside(forest: Forest, range: Range) -> Bool {
+  forest.nodes().get(range.id) is some(node) and 0 <= range.start <= range.end <= node.length
+}
+
+// Whether any position of a range isn't in a gap.
+pub spec fn shows_an_item(forest: Forest, range: Range) -> Bool {
+  any at in range.start..range.end { gap_at(forest, Site { id: range.id, at }) is none }
+}
+
 // The position that's some steps on from a spot, the way that it faces.
 pub spec fn Spot.ahead(self, steps: Int) -> Site {
   Site { id: @id, at: if @direction is :forward { @at + steps } else { @at - steps } }

@@ -260,8 +260,21 @@ pub data Range { id: Id, start: Int, end: Int }
 // Whether any position of a range is an item, and not in a gap. This only enters the nodes that an
 // end of the range cuts, so it takes no longer than descending to those two ends.
 pub fn has_items(forest: Forest, whole: Range) -> Bool {
+  claim if is_inside(forest, whole) { result == shows_an_item(forest, whole) }
+
   var pending: List<Range> = [whole]
-  while pending.pop() is some(Range { id, start, end }) {
+  while pending.pop() is some(range) {
+    invariant if is_inside(forest, whole) {
+      pending.all(part => is_inside(forest, part))
+        and shows_an_item(forest, whole) == pending.any(part => shows_an_item(forest, part))
+    }
+
+    Range { id, start, end } = range
+    proof if is_inside(forest, whole) {
+      flag_finds_items(forest, id)
+      items_are_below(forest, range)
+    }
+
     node = forest.node(id)
     if start == end or not node.has_items { continue }
     if end - start == node.length { return true }
