@@ -273,10 +273,7 @@ proof fn items_are_below(forest: Forest, range: Range) {
         )
       }
     }
-    :gap(_, _) => {}
-    else => {
-      prove gap_at(forest, Site { id: range.id, at: start }) is none
-    }
+    else => {}
   }
 }
 
