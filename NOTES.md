@@ -31,8 +31,6 @@ None.
   scaffold, dissolve it. A scaffold may begin or end with a gap.
 - A scaffold is placed only whole. To place a part, split the scaffold first.
 - A gap has no counterpart in another revision.
-- Taking something out leaves no gap. After `remove`, `move`, or a `join` that takes a scaffold out of
-  a larger one, what was on either side touches, so the distance between those two is exact.
 - A source can't be removed or resized. Revisions match sources by name, and carrying an item fails
   if they disagree on its source's length.
 - A source is at level 0, and a scaffold is one above the highest thing in it, so an edit can change
@@ -45,7 +43,6 @@ None.
 - `replace` needs its parts to be free before the call, even if they're in the range that it removes.
 - If an edit has several problems, any one of them may be the one that's given.
 - `move` counts its destination as it was before the move.
-- `join` takes the second scaffold out of any larger one that holds it.
 - `parts` and carried ranges merge neighbors that continue each other. Two gaps are one part only if
   their kinds and descriptions agree, and one segment if their kinds do.
 - A distance is measured along the top scaffold, even between two positions of one source, so there's

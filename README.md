@@ -66,6 +66,13 @@ An edit to a scaffold shows in every larger one that holds it. An edit may cut a
 anywhere. If it would cut a smaller scaffold, it fails with `:inside_scaffold(position)`, and that's
 the position to `split` first.
 
+- **Taking something out leaves its neighbors touching, at an exact distance.** That goes for `remove`
+  and `move`, and for a `join` that takes its second scaffold out of a larger one. If you don't know
+  that they touch, put an estimated gap between them.
+- **`join` and `move` go by a scaffold's own direction,** and not by how it faces in a larger one. If
+  chr is s reversed and then t reversed, `join("s", :touching, "t")` swaps their order in chr. A range
+  that's moved `:forward` from s into chr changes its strand there.
+
 | To carry and measure | |
 |-|-|
 | `up(span)`, `down(span)` | Carry a range to the top scaffolds, or to the sources. |
@@ -76,6 +83,11 @@ the position to `split` first.
 | `Lift.feature(feature)` | Returns it `:whole` with its new strand, `:broken` into fragments, or `:lost`. |
 | `length(span)`, `distance(one, other)` | Return `:exact(n)`, or `:uncertain(n)` if an estimated gap is involved. |
 | `sources()`, `scaffolds()`, `has`, `whole`, `level`, `parts`, `placement` | Describe what's there. |
+
+- **A feature that's all in a gap is `:lost` in any other revision,** even an unedited one. So a
+  centromere that's marked on a gap can't be carried over.
+- **A feature whose inner gap was resized or closed arrives `:whole`, at its new length,** which may be
+  far from its old one.
 
 ## AGP text
 
@@ -105,6 +117,7 @@ chr	51	1550	2	W	s	1	1500	+
   read. A component may be any source or whole scaffold of the assembly, or of any line of the text.
 - **A gap is read as estimated,** unless a `##known-gap` line matches its N line exactly.
 - Orientation `-` is reversed, and `+`, `?`, `0` and `na` are forward. A component's letter isn't kept.
+  So **an unknown orientation is written back as `+`, and every component as `W`.**
 - A line ends at a newline, at a carriage return, or at a carriage return and then a newline, which are
   one ending. A text may mix them, and line numbers count them all. Written lines end in a newline.
 - Blank lines, other comments and columns after the ninth are ignored. A `##source` or `##known-gap`

@@ -1,5 +1,8 @@
 # Reviews
 
+The owner has decided all nine cases below. Cases 2, 3, 8 and 9 are fixed. The others stay as they
+are, and README.md describes them.
+
 ## 2027-01-09, of commit 82d601b
 
 **No bug was found.** Five cases below follow the written rules, but could hurt a user.
