@@ -139,10 +139,9 @@ A known gap can't have the letter `:u`.
 **Archive text** is the flat text with two changes, made in this order. The assembly doesn't change.
 
 1. Gap lines that are next to each other in one object become one line, of their total length. It has
-   the letter, type, linkage and evidence of one of them. **If any have the linkage no, it's one of
-   those,** and otherwise it's any of them. Among those it's the longest, or the first in the object if
-   several are longest. The line is marked as known **only if every gap of the run is,** since one
-   estimate makes the total an estimate.
+   the letter, type, linkage and evidence of the longest, or of the first in the object if several are
+   longest. But **if any of them have the linkage no, the choice is among only those.** The line is
+   marked as known **only if every gap of the run is,** since one estimate makes the total an estimate.
 2. A U line whose length isn't 100 is written with N.
 
 Part numbers count the lines that are written, and a gap at an object's start or end stays. A word
@@ -152,9 +151,9 @@ that isn't written, such as the type of a gap that wasn't chosen, is never refus
 
 An edit, a distance or a position takes time that grows with the logarithm of the number of parts,
 for each level that it passes through. Carrying a range, and placing or freeing parts, take that for
-each part. A feature costs what its own range does, and that logarithm again for each of its gaps,
-however many gaps lie at that place in the other revision. Revisions share their memory, and these
-costs hold for each branch too.
+each part. A feature costs about what its own range does. If it arrives around a run of gaps, that
+adds only the logarithm of their number. Revisions share their memory, and these costs hold for each
+branch too.
 
 - **A cut stays, even after its edit is undone.** `parts` lists the two sides as one, but they still
   cost as two. After 100,000 flips at random positions were each flipped back, carrying the one
@@ -253,7 +252,8 @@ itself, the call might panic. It couldn't return with a proved rule broken.
 - The calls that describe what's there, such as `parts` and `placement`.
 - That later edits leave a kept revision alone.
 - That the trees stay balanced, and that the memory for an edit grows only with the logarithm of the
-  number of parts. That a feature's time does too, for the gaps that it's carried onto.
+  number of parts.
+- That a feature's time grows only with the logarithm of the number of gaps that it's carried onto.
 - That calls end, and don't panic.
 
 The tests compare random histories with a model that spells out every position (tests/model.tests).

@@ -258,7 +258,8 @@ fn estimated_behind(forest: Forest, start: Spot) -> Int {
 pub data Range { id: Id, start: Int, end: Int }
 
 // Whether any position of a range is an item, and not in a gap. This only enters the nodes that an
-// end of the range cuts, so it takes no longer than descending to those two ends.
+// end of the range cuts, so it takes no longer than descending to those two ends. It's a loop,
+// since scaffolds can be nested to any depth.
 pub fn has_items(forest: Forest, whole: Range) -> Bool {
   claim if is_inside(forest, whole) { result == shows_an_item(forest, whole) }
 
