@@ -3,7 +3,7 @@
 import random { Rng }
 import scaffolds { AgpProblem, Assembly }
 import ./agp_model { read_plainly }
-import ./agp_sample { agp, refusal }
+import ./agp_sample { agp, problem_reading }
 import ./histories { Twins, history, pick }
 import ./model { Model, cells_of }
 
@@ -90,9 +90,9 @@ fn read_both(edit rng: Rng, edit twins: Twins, lines: [Text]) {
   (faults, model) = read_plainly(twins.model, lines)
   text = with_any_endings(edit rng, lines)
   if not faults.is_empty() {
-    problem = refusal(twins.assembly, text)
+    problem = problem_reading(twins.assembly, text)
     expect (lines, faults.has(problem.line)) == (lines, true)
-    expect problem == refusal(twins.assembly, agp(lines))
+    expect problem == problem_reading(twins.assembly, agp(lines))
     check_ranges(problem, lines[problem.line - 1])
     return
   }

@@ -1,5 +1,5 @@
 import scaffolds { AgpProblem, GapDescription }
-import ./agp_sample { agp, refusal, three_sources }
+import ./agp_sample { agp, problem_reading, three_sources }
 import ./sample { piece }
 
 test "the lines after the version line are read, whatever ends them" {
@@ -20,10 +20,10 @@ test "a carriage return ends a gap's line, and isn't part of its evidence" {
 
 test "line numbers count every kind of ending" {
   text = "#one\r\n#two\r#three\n\r" + agp(["s 1 400 1 X a 1 400 +"], "")
-  expect refusal(three_sources(), text) == AgpProblem { line: 5, reason: :unknown_word(5) }
+  expect problem_reading(three_sources(), text) == AgpProblem { line: 5, reason: :unknown_word(5) }
 }
 
 test "a carriage return in the middle of a word ends the line there" {
-  expect refusal(three_sources(), agp(["t 1 2 1 N 2 x\ry yes unspecified"]))
+  expect problem_reading(three_sources(), agp(["t 1 2 1 N 2 x\ry yes unspecified"]))
     == AgpProblem { line: 1, reason: :wrong_column_count(9) }
 }

@@ -1,10 +1,10 @@
 import scaffolds { AgpProblem, AgpReason, Assembly, Span }
-import ./agp_sample { agp, chromosome, refusal, three_sources }
+import ./agp_sample { agp, chromosome, problem_reading, three_sources }
 import ./sample { piece }
 
 // Returns the reason that a text is refused, and expects its last line to be at fault.
 fn reason_for(lines: [Text]) -> AgpReason {
-  problem = refusal(chromosome(), agp(["# Every line counts.", ""]) + agp(lines))
+  problem = problem_reading(chromosome(), agp(["# Every line counts.", ""]) + agp(lines))
   expect problem.line == 2 + lines.size
   problem.reason
 }
@@ -105,7 +105,7 @@ test "the line at fault is one that overlaps, and not one of its neighbors" {
     "t 11 12 5 W spare 3 4 +",
   ])
 
-  expect refusal(chromosome(), text)
+  expect problem_reading(chromosome(), text)
     == AgpProblem { line: 3, reason: :breaks_rule(:already_placed(Span("spare", 4, 6))) }
 }
 
@@ -121,7 +121,7 @@ test "an object can't be inside itself, and the line at fault is one of the cycl
     "z 1 5 1 W x 1 5 +",
   ])
 
-  problem = refusal(chromosome(), text)
+  problem = problem_reading(chromosome(), text)
   expect problem.line is 3 | 6 | 7 and problem.reason is :breaks_rule(:would_contain_itself(_))
 }
 
@@ -130,12 +130,12 @@ test "an object that's named after its own source is refused for its name" {
 }
 
 test "a refusal says what's wrong in words" {
-  expect "{refusal(chromosome(), agp(["", "t 1 1 1 W z 1 1 +"]))}"
+  expect "{problem_reading(chromosome(), agp(["", "t 1 1 1 W z 1 1 +"]))}"
     == "line 2: no sequence is named z"
 }
 
 test "a range in the words counts from 1, but one in the reason still counts from 0" {
-  problem = refusal(three_sources(), agp(["s 1 100 1 W a 302 401 +"]))
+  problem = problem_reading(three_sources(), agp(["s 1 100 1 W a 302 401 +"]))
   expect "{problem}" == "line 1: a:302-401 isn't a range of a"
   expect "{problem.reason}" == "a:302-401 isn't a range of a"
   :breaks_rule(broken) = problem.reason else panic("only building can refuse it")
@@ -153,12 +153,12 @@ test "the same piece is refused in words that count from 0, if it isn't from a t
 
 test "what's placed twice is numbered as the text numbers it" {
   var assembly = three_sources()
-  expect "{refusal(assembly, agp(["s 1 100 1 W a 1 100 +", "s 101 201 2 W a 100 200 +"]))}"
+  expect "{problem_reading(assembly, agp(["s 1 100 1 W a 1 100 +", "s 101 201 2 W a 100 200 +"]))}"
     == "line 2: a:100-100 is already placed"
 
   assembly.add_scaffold("s", [piece("b", 0, 300)])
   assembly.add_scaffold("t", [:scaffold("s", :forward)])
-  expect "{refusal(assembly, agp(["x 1 300 1 W s 1 300 +"]))}"
+  expect "{problem_reading(assembly, agp(["x 1 300 1 W s 1 300 +"]))}"
     == "line 1: s:1-300 is already placed"
 }
 

@@ -32,7 +32,7 @@ pub fn chromosome(inner: Str = "s") -> Assembly {
 }
 
 // Returns the problem with a text. It expects one, and that the assembly is left as it was.
-pub fn refusal(before: Assembly, text: Str) -> AgpProblem {
+pub fn problem_reading(before: Assembly, text: Str) -> AgpProblem {
   var assembly = before.revision()
   assembly.read_agp(text) catch problem {
     expect assembly.write_agp(:layered) == before.write_agp(:layered)

@@ -1,6 +1,6 @@
 // A text as a scaffolder might write it, with a chromosome before the scaffold that it holds.
 import scaffolds { AgpProblem, Assembly, Position, Span }
-import ./agp_sample { agp, refusal }
+import ./agp_sample { agp, problem_reading }
 import ./sample { found, segment }
 
 const remark = "# from a scaffolder\n"
@@ -102,7 +102,7 @@ test "two unlike gaps that meet are two lines, and one segment" {
 fn problem_with(number: Int, line: Str) -> AgpProblem {
   var lines = chr1 + s1 + [""]
   lines[number - 2] = line
-  refusal(contigs(), remark + agp(lines))
+  problem_reading(contigs(), remark + agp(lines))
 }
 
 test "one wrong line has the whole text refused" {
@@ -124,8 +124,8 @@ test "one wrong line has the whole text refused" {
 
 test "a scaffold is placed only whole, and never inside itself" {
   assembly = after_reading(agp(s1))
-  expect refusal(assembly, agp([each("x 1 799 1 W s1 2 800 +", "x 1 799 1 W s1 1 799 +")]))
+  expect problem_reading(assembly, agp([each("x 1 799 1 W s1 2 800 +", "x 1 799 1 W s1 1 799 +")]))
     == AgpProblem { line: 1, reason: :breaks_rule(:not_a_source("s1")) }
-  expect refusal(assembly, agp(["x 1 5 1 W y 1 5 +", "y 1 5 1 W x 1 5 +"]))
+  expect problem_reading(assembly, agp(["x 1 5 1 W y 1 5 +", "y 1 5 1 W x 1 5 +"]))
     == AgpProblem { line: 2, reason: :breaks_rule(:would_contain_itself("x")) }
 }

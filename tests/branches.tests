@@ -2,7 +2,7 @@
 // cost that's only small on average isn't enough.
 import scaffolds { Assembly, Position, Span }
 import sim
-import ./histories { Edit, refusal }
+import ./histories { Edit, try_edit }
 import ./sample { piece }
 
 test "a split of a branch takes about as much memory with 4,096 names as with one fewer" {
@@ -45,7 +45,7 @@ test "no edit of a branch takes more than logarithmic memory, at any size" {
     assembly.insert(Position("s", assembly.whole("s").end), [piece("contig{size}", 0, 10)])
     for kind, next in edits_for(size) {
       var branch = assembly.revision()
-      bytes = sim.bytes_allocated(() => { expect refusal(edit branch, next) is none })
+      bytes = sim.bytes_allocated(() => { expect try_edit(edit branch, next) is none })
       if size <= small { most_when_small[kind] = max(most_when_small[kind], bytes) }
       if bytes > 2 * most_when_small[kind] { too_costly.push((size, next)) }
     }

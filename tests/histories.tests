@@ -30,7 +30,7 @@ pub fn history(seed: u32, edits: Size) -> List<Twins> {
   for _ in 0..edits {
     next = random_edit(edit rng, now.model)
     expected = edited(now.model, next)
-    problem = refusal(edit now.assembly, next)
+    problem = try_edit(edit now.assembly, next)
     expect (next, problem is none) == (next, expected is not none)
     check_reason(now.model, next, problem)
     if expected is some(model) { now.model = model }
@@ -41,7 +41,7 @@ pub fn history(seed: u32, edits: Size) -> List<Twins> {
 }
 
 // Makes an edit, and returns its problem if it's refused.
-pub fn refusal(edit assembly: Assembly, next: Edit) -> Problem? {
+pub fn try_edit(edit assembly: Assembly, next: Edit) -> Problem? {
   {
     match next {
       :add_source(name, length) => assembly.add_source(name, length)

@@ -2,7 +2,7 @@
 // positions of the assembly that a scaffold has room for only a few cells.
 import random
 import scaffolds { Assembly, Part, Position, Problem, Span }
-import ./histories { Edit, edited, random_edit, refusal }
+import ./histories { Edit, edited, random_edit, try_edit }
 import ./model { Model }
 
 const room = 16
@@ -43,7 +43,7 @@ test "an edit is too long exactly when a scaffold wouldn't fit afterward" (seed:
     after = edited(model, next) else continue
     fits = after.names().all(name => after.length(name) <= room)
     expected: Problem? = if fits { none } else { :too_long }
-    expect (next, refusal(edit assembly, scaled(next))) == (next, expected)
+    expect (next, try_edit(edit assembly, scaled(next))) == (next, expected)
     if fits { model = after }
     for name in model.names() { expect assembly.whole(name).end == model.length(name) * unit }
   }

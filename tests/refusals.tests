@@ -1,7 +1,7 @@
 // Edits that the random histories never try, since they get a name or a number wrong.
 import random { Rng }
 import scaffolds { Joint, Part, Position, Span }
-import ./histories { Edit, Twins, history, pick, random_edit, refusal }
+import ./histories { Edit, Twins, history, pick, random_edit, try_edit }
 import ./model { Model }
 import ./reasons { check_reason }
 
@@ -71,7 +71,7 @@ test "an edit with a wrong name or number is refused, for a reason that's true" 
     for _ in 0..4 {
       next = spoiled(edit rng, model, random_edit(edit rng, model))
       var branch = assembly.revision()
-      check_reason(model, next, refusal(edit branch, next))
+      check_reason(model, next, try_edit(edit branch, next))
     }
   }
 }
