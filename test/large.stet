@@ -2,16 +2,13 @@
 // times.
 import random { Rng }
 import scaffolds { Assembly, Direction, Feature, Part, Position, Span }
+import ./checking { check }
 
 const contig_count = 1_000_000
 const contig_length = 3_000
 const contigs_in_scaffold = 100
 const chromosome_count = 20
 const scaffold_count = contig_count / contigs_in_scaffold
-
-fn check(holds: Bool, rule: Str) {
-  if not holds { panic("broken: {rule}") }
-}
 
 fn report(edit since: MonotonicTime, job: Str) {
   now = Clock.monotonic()

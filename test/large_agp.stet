@@ -1,11 +1,8 @@
 // Writes and reads 200,000 pieces as AGP, in several shapes, checks the texts and prints the times.
 import scaffolds { AgpForm, Assembly, GapDescription, Part, Span }
+import ./checking { check }
 
 const piece_count = 200_000
-
-fn check(holds: Bool, rule: Str) {
-  if not holds { panic("broken: {rule}") }
-}
 
 fn new_piece(edit assembly: Assembly, n: Int) -> Part {
   assembly.add_source("contig{n}", 3_000)

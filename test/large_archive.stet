@@ -1,11 +1,8 @@
 // Writes 200,000 pieces and 600,000 gaps for an archive, checks the text and prints the times.
 import scaffolds { AgpForm, Assembly, GapDescription, Part, Span }
+import ./checking { check }
 
 const piece_count = 200_000
-
-fn check(holds: Bool, rule: Str) {
-  if not holds { panic("broken: {rule}") }
-}
 
 // Each piece is followed by two U gaps, and the scaffold ends with 200,000 gaps that all differ.
 fn runs() -> Assembly {

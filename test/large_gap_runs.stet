@@ -3,12 +3,9 @@ import scaffolds {
   Assembly, CarriedFeature, Direction, Feature, Fragment, GapDescription, Part, Position, Segment,
   Span,
 }
+import ./checking { check }
 
 const gap_count = 200_000
-
-fn check(holds: Bool, rule: Str) {
-  if not holds { panic("broken: {rule}") }
-}
 
 fn piece(name: Str, length: Int) -> Part { :piece(Span(name, 0, length), :forward) }
 

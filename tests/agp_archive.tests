@@ -1,20 +1,11 @@
 import scaffolds { AgpForm, Assembly, GapDescription, GapKind, Part, Position, Span }
-import ./agp_sample { agp }
+import ./agp_sample { agp, read_back, source_lengths, three_sources }
 import ./sample { piece }
 
-const heading: List<Text> = [
-  "##agp-version 2.1",
-  "##source a 400",
-  "##source b 300",
-  "##source c 200",
-]
-
-fn text_of(lines: [Text]) -> Text { agp(heading) + agp(lines) }
-
-fn after_reading(text: Str) -> Assembly {
-  var assembly = Assembly.new()
-  assembly.read_agp(text)
-  assembly
+// The text of an assembly that has the three sources, and these lines.
+fn text_of(lines: [Text]) -> Text {
+  sources = source_lengths.map(((name, length)) => "##source {name} {length}")
+  agp(["##agp-version 2.1"]) + agp(sources) + agp(lines)
 }
 
 // Makes a gap from its letter, type, linkage and evidence, with spaces between them.
@@ -30,7 +21,7 @@ fn gap(length: Int, words: Str, kind: GapKind = :estimated) -> Part {
 
 // Scaffold s is all of a, these gaps, and all of b.
 fn between_contigs(gaps: [Part]) -> Assembly {
-  var assembly = after_reading(text_of([]))
+  var assembly = three_sources()
   assembly.add_scaffold("s", [piece("a", 0, 400)] + gaps + [piece("b", 0, 300)])
   assembly
 }
@@ -48,7 +39,7 @@ test "two U gaps that meet when a contig is removed are one N line" {
     "s 801 900 4 U 100 scaffold yes proximity_ligation",
     "s 901 1100 5 W c 1 200 +",
   ])
-  var assembly = after_reading(text)
+  var assembly = read_back(text)
   expect assembly.write_agp(:archive) == text
 
   assembly.remove(Span("s", 500, 800))
@@ -70,7 +61,7 @@ test "a run may cross the edge of a smaller scaffold, which stays as it was" {
     "chr 501 600 2 U 100 {outer}",
     "chr 601 800 3 W c 1 200 +",
   ])
-  assembly = after_reading(text)
+  assembly = read_back(text)
   expect assembly.write_agp(:archive) == text_of([
     "chr 1 300 1 W b 1 300 +",
     "chr 301 600 2 N 300 {merged}",
@@ -95,7 +86,7 @@ test "a gap with no linkage describes the run, whether it's first or last" {
 }
 
 test "removing a contig doesn't link the one that had no linkage to it" {
-  var assembly = after_reading(text_of([]))
+  var assembly = three_sources()
   assembly.add_scaffold("s", [
     piece("a", 0, 400),
     gap(100, "U scaffold yes map"),
@@ -135,7 +126,7 @@ test "a run of known gaps has one mark, and is read back as known" {
     "s 481 780 3 W b 1 300 +",
   ])
 
-  expect after_reading(text).distance(Position("a", 399), Position("b", 0)) == :exact(81)
+  expect read_back(text).distance(Position("a", 399), Position("b", 0)) == :exact(81)
 }
 
 test "a run with any estimated gap has no mark, even if its longest gap is known" {
@@ -148,11 +139,11 @@ test "a run with any estimated gap has no mark, even if its longest gap is known
     "s 481 780 3 W b 1 300 +",
   ])
 
-  expect after_reading(text).distance(Position("a", 399), Position("b", 0)) == :uncertain(81)
+  expect read_back(text).distance(Position("a", 399), Position("b", 0)) == :uncertain(81)
 }
 
 fn around_an_edge(last_gap: Part) -> Assembly {
-  var assembly = after_reading(text_of([]))
+  var assembly = three_sources()
   assembly.add_scaffold("s", [piece("a", 0, 400), gap(30, "U scaffold yes map")])
   assembly.add_scaffold("chr", [
     :scaffold("s", :forward),
@@ -189,7 +180,7 @@ test "a shorter gap with no linkage gives the run its letter too" {
 }
 
 test "a run stops at the end of its object, and a gap at either end stays" {
-  var assembly = after_reading(text_of([]))
+  var assembly = three_sources()
   assembly.add_scaffold("x", [piece("a", 0, 400), :gap(10, :estimated)])
   assembly.add_scaffold("y", [
     gap(5, "N contig no na"),
@@ -217,7 +208,7 @@ test "only a word that archive text would hold is refused" {
 
 test "a run may be as long as an Int can count" {
   most = Int.max_value()
-  var assembly = after_reading(text_of([]))
+  var assembly = three_sources()
   assembly.add_scaffold("s", [:gap(1, :known), gap(most - 1, "U contig no na")])
   expect assembly.write_agp(:archive) == text_of(["s 1 {most} 1 N {most} contig no na"])
 }

@@ -2,6 +2,7 @@
 // flat text that's mended line by line.
 import random
 import scaffolds { Assembly, Direction, GapDescription, GapKind, Part }
+import ./agp_sample { read_back }
 import ./histories { history, pick }
 import ./model { Cell, cells_of }
 import ./sample { piece }
@@ -64,12 +65,6 @@ fn mended(flat: Str) -> Text {
   }
 
   comments + objects
-}
-
-fn read_back(text: Str) -> Assembly {
-  var assembly = Assembly.new()
-  assembly.read_agp(text)
-  assembly
 }
 
 fn check_archive(assembly: Assembly) {

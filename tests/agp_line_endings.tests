@@ -1,6 +1,6 @@
-import scaffolds { AgpProblem, GapDescription }
+import scaffolds { AgpProblem }
 import ./agp_sample { agp, problem_reading, three_sources }
-import ./sample { piece }
+import ./sample { piece, telomere }
 
 test "the lines after the version line are read, whatever ends them" {
   objects: List<Text> = ["s 1 400 1 W a 1 400 +", "s 401 450 2 W d 1 50 -"]
@@ -14,7 +14,6 @@ test "the lines after the version line are read, whatever ends them" {
 test "a carriage return ends a gap's line, and isn't part of its evidence" {
   var assembly = three_sources()
   assembly.read_agp(agp(["s 1 100 1 N 100 telomere no na", "s 101 500 2 W a 1 400 +"], "\r"))
-  telomere = GapDescription { gap_type: "telomere", has_linkage: false, evidence: "na" }
   expect assembly.parts("s") == [:described_gap(100, :estimated, telomere), piece("a", 0, 400)]
 }
 

@@ -1,14 +1,9 @@
 // Writes the revisions of random histories, and compares what's read back with the model.
 import scaffolds { AgpForm, Assembly, GapDescription, GapKind, Part }
+import ./agp_sample { read_back }
 import ./histories { Twins, history }
 import ./model { Cell, Model, cells_of, facing }
 import ./sample { piece }
-
-fn read_back(text: Str) -> Assembly {
-  var assembly = Assembly.new()
-  assembly.read_agp(text)
-  assembly
-}
 
 fn expect_sources(back: Assembly, original: Twins) {
   expect back.sources() == original.assembly.sources()

@@ -1,16 +1,30 @@
-import scaffolds { AgpProblem, Assembly, GapDescription }
-import ./sample { piece }
+import scaffolds { AgpProblem, Assembly }
+import ./sample { piece, telomere }
 
 // Makes a text of lines in which a space stands for a tab.
 pub fn agp(lines: [Text], ending: Str = "\n") -> Text {
   lines.map(line => line.replace(" ", "\t") + ending).join("")
 }
 
+// Reads a text into an empty assembly.
+pub fn read_back(text: Str) -> Assembly {
+  var assembly = Assembly.new()
+  assembly.read_agp(text)
+  assembly
+}
+
+pub const source_lengths: List<(Text, Int)> = [("a", 400), ("b", 300), ("c", 200)]
+
 pub fn three_sources() -> Assembly {
   var assembly = Assembly.new()
-  assembly.add_source("a", 400)
-  assembly.add_source("b", 300)
-  assembly.add_source("c", 200)
+  for (name, length) in source_lengths { assembly.add_source(name, length) }
+  assembly
+}
+
+// Reads a text into an assembly that already has the three sources.
+pub fn three_sources_and(text: Str) -> Assembly {
+  var assembly = three_sources()
+  assembly.read_agp(text)
   assembly
 }
 
@@ -26,7 +40,6 @@ pub fn chromosome(inner: Str = "s") -> Assembly {
     piece("b", 0, 500, :reversed),
   ])
 
-  telomere = GapDescription { gap_type: "telomere", has_linkage: false, evidence: "na" }
   assembly.add_scaffold("chr", [:described_gap(50, :known, telomere), :scaffold(inner, :reversed)])
   assembly
 }

@@ -1,7 +1,6 @@
 import scaffolds { Assembly, GapDescription, Part, Position, Span }
-import ./sample { piece, sample, segment }
+import ./sample { piece, sample, segment, telomere }
 
-const telomere = GapDescription { gap_type: "telomere", has_linkage: false, evidence: "na" }
 const unsized = GapDescription { letter: :u }
 
 test "a gap with the default description is listed as one that was given none" {

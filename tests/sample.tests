@@ -1,4 +1,6 @@
-import scaffolds { Assembly, Counterpart, Direction, Part, Segment, Span }
+import scaffolds { Assembly, Counterpart, Direction, GapDescription, Part, Segment, Span }
+
+pub const telomere = GapDescription { gap_type: "telomere", has_linkage: false, evidence: "na" }
 
 pub fn piece(source: Str, start: Int, end: Int, direction: Direction = :forward) -> Part {
   :piece(Span(source, start, end), direction)
