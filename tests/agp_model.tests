@@ -1,5 +1,6 @@
-// A slow, plain reader of AGP, from the ticket's words. It finds every line that's at fault, and
-// calls none of the package's functions. Its texts have a space for each tab, and small numbers.
+// A slow, plain reader of AGP, by the rules in README.md and NOTES.md. It finds every line that's
+// at fault, and calls none of the package's functions. Its texts have a space for each tab, and
+// small numbers.
 import scaffolds { GapDescription, Part, Span }
 import ./model { Cell, Model, cells_of }
 

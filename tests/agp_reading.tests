@@ -1,6 +1,8 @@
 import scaffolds { Assembly, GapDescription, Position, Span }
-import ./agp_sample { agp, chromosome }
-import ./sample { piece }
+import ./agp_sample {
+  agp, chr1_lines, chromosome, remark, s1_lines, scaffolders_text, three_sources, three_sources_and,
+}
+import ./sample { found, piece, telomere }
 
 test "a text's sources and objects are added to what's there" {
   var assembly = chromosome()
@@ -24,6 +26,33 @@ test "a text's sources and objects are added to what's there" {
   ]
 }
 
+fn expect_scaffolders_answers(assembly: Assembly) {
+  expect assembly.level("chr1") == 2
+  up = assembly.lift(:top)
+  expect up.position(Position("a", 0)) == found("chr1", 799, 800, :reversed)
+  expect up.position(Position("b", 100)) == found("chr1", 0, 1)
+  expect up.position(Position("c", 0)) == found("chr1", 900, 901)
+  expect up.position(Position("b", 99)) == :unplaced
+  expect assembly.distance(Position("a", 399), Position("b", 299)) == :uncertain(201)
+}
+
+test "an object may hold a later one, and they're listed in the text's order" {
+  assembly = three_sources_and(scaffolders_text())
+  expect assembly.scaffolds() == ["chr1", "s1"]
+  expect_scaffolders_answers(assembly)
+}
+
+test "an object may hold one from an earlier text" {
+  var assembly = three_sources_and(agp(s1_lines))
+  assembly.read_agp(remark + agp(chr1_lines))
+  expect assembly.scaffolds() == ["s1", "chr1"]
+  expect_scaffolders_answers(assembly)
+}
+
+test "a text may declare a source that the assembly has, with the same length" {
+  expect_scaffolders_answers(three_sources_and(scaffolders_text() + agp(["##source a 400"])))
+}
+
 test "a component may have any of the letters, and only - is reversed" {
   (letter, sign) = (each("A", "D", "F", "G", "O", "P", "W"), each("+", "?", "0", "na", "-"))
   var assembly = chromosome()
@@ -32,7 +61,7 @@ test "a component may have any of the letters, and only - is reversed" {
     == [piece("spare", 1, 6, if sign == "-" { :reversed } else { :forward })]
 }
 
-test "blank lines, comments, later columns and carriage returns are ignored" {
+test "blank lines, comments and later columns are ignored, whatever ends the lines" {
   var assembly = Assembly.new()
   assembly.read_agp(
     "\u{feff}##agp-version\t1.1\r\n\r\n \t\n##source\ta\t9\r\n##sources\tb\n##source c 5\n"
@@ -42,6 +71,21 @@ test "blank lines, comments, later columns and carriage returns are ignored" {
 
   expect assembly.sources() == ["a"]
   expect assembly.parts("t") == [piece("a", 0, 9), :gap(2, :estimated)]
+}
+
+test "the lines after the version line are read, whatever ends them" {
+  objects: List<Text> = ["s 1 400 1 W a 1 400 +", "s 401 450 2 W d 1 50 -"]
+  ending = each("\r", "\n", "\r\n", "\r\r\n")
+  var assembly = three_sources()
+  assembly.read_agp(agp(["##agp-version 2.1", "##source d 50"], ending) + agp(objects, ending))
+  expect assembly.sources() == ["a", "b", "c", "d"]
+  expect assembly.write_agp(:layered).ends_with(agp(["##source d 50"]) + agp(objects))
+}
+
+test "a carriage return ends a gap's line, and isn't part of its evidence" {
+  var assembly = three_sources()
+  assembly.read_agp(agp(["s 1 100 1 N 100 telomere no na", "s 101 500 2 W a 1 400 +"], "\r"))
+  expect assembly.parts("s") == [:described_gap(100, :estimated, telomere), piece("a", 0, 400)]
 }
 
 test "a gap is known only if it's marked, before its line or after it" {
@@ -60,6 +104,11 @@ test "a gap is known only if it's marked, before its line or after it" {
 
   expect assembly.parts("t") == [:gap(1, :known), :gap(2, :estimated), :gap(3, :known)]
   expect assembly.parts("u") == [:gap(1, :estimated)]
+}
+
+test "a mark makes the distance across its gap exact" {
+  assembly = three_sources_and(scaffolders_text() + agp(["##known-gap s1 401 600"]))
+  expect assembly.distance(Position("a", 399), Position("b", 299)) == :exact(201)
 }
 
 test "layered text gives the same lengths and distances when it's read back" {

@@ -1,5 +1,7 @@
 import scaffolds { AgpProblem, AgpReason, Assembly, Span }
-import ./agp_sample { agp, chromosome, problem_reading, three_sources }
+import ./agp_sample {
+  agp, chr1_lines, chromosome, problem_reading, remark, s1_lines, three_sources, three_sources_and,
+}
 import ./sample { piece }
 
 // Returns the reason that a text is refused, and expects its last line to be at fault.
@@ -7,6 +9,29 @@ fn reason_for(lines: [Text]) -> AgpReason {
   problem = problem_reading(chromosome(), agp(["# Every line counts.", ""]) + agp(lines))
   expect problem.line == 2 + lines.size
   problem.reason
+}
+
+// Returns the problem with the scaffolder's text, once this line has been changed or added.
+fn problem_with(number: Int, line: Str) -> AgpProblem {
+  var lines = chr1_lines + s1_lines + [""]
+  lines[number - 2] = line
+  problem_reading(three_sources(), remark + agp(lines))
+}
+
+test "one wrong line has the whole text refused" {
+  expect problem_with(7, "s1 602 801 3 W b 101 300 -") == AgpProblem { line: 7, reason: :hole }
+  expect problem_with(7, "s1 601 800 3 W z 101 300 -")
+    == AgpProblem { line: 7, reason: :breaks_rule(:unknown_name("z")) }
+  expect problem_with(7, "s1 601 800 3 W b 102 301 -")
+    == AgpProblem { line: 7, reason: :breaks_rule(:out_of_range(Span("b", 101, 301))) }
+  expect problem_with(7, "s1 601 800 3 W a 201 400 -")
+    == AgpProblem { line: 7, reason: :breaks_rule(:already_placed(Span("a", 200, 400))) }
+  expect problem_with(6, "s1 401 600 2 N 199 scaffold yes map")
+    == AgpProblem { line: 6, reason: :lengths_disagree(200, 199) }
+  expect problem_with(8, "##known-gap chr1 801 900")
+    == AgpProblem { line: 8, reason: :unmatched_mark }
+  expect problem_with(8, "##source a 401")
+    == AgpProblem { line: 8, reason: :source_has_length("a", 400) }
 }
 
 test "a line needs all of its columns, and none may be empty" {
@@ -109,6 +134,14 @@ test "the line at fault is one that overlaps, and not one of its neighbors" {
     == AgpProblem { line: 3, reason: :breaks_rule(:already_placed(Span("spare", 4, 6))) }
 }
 
+test "a scaffold is placed only whole, and never inside itself" {
+  assembly = three_sources_and(agp(s1_lines))
+  expect problem_reading(assembly, agp([each("x 1 799 1 W s1 2 800 +", "x 1 799 1 W s1 1 799 +")]))
+    == AgpProblem { line: 1, reason: :breaks_rule(:not_a_source("s1")) }
+  expect problem_reading(assembly, agp(["x 1 5 1 W y 1 5 +", "y 1 5 1 W x 1 5 +"]))
+    == AgpProblem { line: 2, reason: :breaks_rule(:would_contain_itself("x")) }
+}
+
 test "an object can't be inside itself, and the line at fault is one of the cycle" {
   expect reason_for(["x 1 5 1 W x 1 5 +"]) == :breaks_rule(:would_contain_itself("x"))
   text = agp([
@@ -127,6 +160,16 @@ test "an object can't be inside itself, and the line at fault is one of the cycl
 
 test "an object that's named after its own source is refused for its name" {
   expect reason_for(["spare 1 30 1 W spare 1 30 +"]) == :breaks_rule(:name_taken("spare"))
+}
+
+test "line numbers count every kind of ending" {
+  text = "#one\r\n#two\r#three\n\r" + agp(["s 1 400 1 X a 1 400 +"], "")
+  expect problem_reading(three_sources(), text) == AgpProblem { line: 5, reason: :unknown_word(5) }
+}
+
+test "a carriage return in the middle of a word ends the line there" {
+  expect problem_reading(three_sources(), agp(["t 1 2 1 N 2 x\ry yes unspecified"]))
+    == AgpProblem { line: 1, reason: :wrong_column_count(9) }
 }
 
 test "a refusal says what's wrong in words" {

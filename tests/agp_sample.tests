@@ -28,6 +28,24 @@ pub fn three_sources_and(text: Str) -> Assembly {
   assembly
 }
 
+pub const remark = "# from a scaffolder\n"
+
+pub const chr1_lines: List<Text> = [
+  "chr1 1 800 1 W s1 1 800 -",
+  "chr1 801 900 2 U 100 contig no na",
+  "chr1 901 1100 3 F c 1 200 ?",
+]
+
+pub const s1_lines: List<Text> = [
+  "s1 1 400 1 W a 1 400 +",
+  "s1 401 600 2 N 200 scaffold yes paired-ends;map",
+  "s1 601 800 3 W b 101 300 -",
+]
+
+// A text as a scaffolder might write it, with a chromosome before the scaffold that it holds. Its
+// components are the three sources, which it doesn't declare.
+pub fn scaffolders_text() -> Text { remark + agp(chr1_lines + s1_lines) }
+
 // A chromosome of a telomere and one smaller scaffold, which has this name.
 pub fn chromosome(inner: Str = "s") -> Assembly {
   var assembly = Assembly.new()
