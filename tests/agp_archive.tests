@@ -1,6 +1,6 @@
 import scaffolds { AgpForm, Assembly, GapDescription, GapKind, Part, Position, Span }
-import ./agp_sample { agp, read_back, source_lengths, three_sources }
-import ./sample { piece }
+import ./agp_sample { agp, read_back }
+import ./sample { piece, source_lengths, three_sources }
 
 // The text of an assembly that has the three sources, and these lines.
 fn text_of(lines: [Text]) -> Text {
@@ -78,6 +78,13 @@ test "of the longest gaps, the first in the object describes the run" {
   expect second_line(assembly) == "chr 301 380 2 N 80 scaffold yes map"
 }
 
+test "a `:gap` ties with a described one as any other gap would" {
+  var assembly = between_contigs([:gap(30, :estimated), gap(30, "N repeat yes map")])
+  expect second_line(assembly) == "s 401 460 2 N 60 scaffold yes unspecified"
+  assembly.flip(assembly.whole("s"))
+  expect second_line(assembly) == "s 301 360 2 N 60 repeat yes map"
+}
+
 test "a gap with no linkage describes the run, whether it's first or last" {
   var assembly = between_contigs([gap(40, "N contig no na"), gap(40, "N scaffold yes map")])
   expect second_line(assembly) == "s 401 480 2 N 80 contig no na"
@@ -127,6 +134,20 @@ test "a run of known gaps has one mark, and is read back as known" {
   ])
 
   expect read_back(text).distance(Position("a", 399), Position("b", 0)) == :exact(81)
+}
+
+test "a joint with the default description is one gap with a `:gap` that it meets" {
+  var assembly = three_sources()
+  assembly.add_scaffold("s", [piece("a", 0, 400), :gap(10, :known)])
+  assembly.add_scaffold("t", [piece("b", 0, 300)])
+  assembly.join("s", :described_gap(20, :known, GapDescription {}), "t")
+  expect assembly.parts("s") == [piece("a", 0, 400), :gap(30, :known), piece("b", 0, 300)]
+  expect assembly.write_agp(:archive) == text_of([
+    "##known-gap s 401 430",
+    "s 1 400 1 W a 1 400 +",
+    "s 401 430 2 N 30 scaffold yes unspecified",
+    "s 431 730 3 W b 1 300 +",
+  ])
 }
 
 test "a run with any estimated gap has no mark, even if its longest gap is known" {

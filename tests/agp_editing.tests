@@ -1,7 +1,7 @@
-// Reads a scaffolder's text, edits it, and looks at what's written.
+// Reads a text, edits what it built, and looks at what's written.
 import scaffolds { Position, Span }
-import ./agp_sample { agp, scaffolders_text, three_sources, three_sources_and }
-import ./sample { segment }
+import ./agp_sample { agp, scaffolders_text, three_sources_and }
+import ./sample { piece, segment, three_sources }
 
 test "a flip that cuts a gap writes its description on both halves" {
   var assembly = three_sources_and(scaffolders_text())
@@ -38,4 +38,14 @@ test "two unlike gaps that meet are two lines, and one segment" {
     ])
 
   expect assembly.down(Span("chr1", 200, 500)) == [segment("chr1", 200, 500, :gap(:estimated))]
+}
+
+test "a piece that was read can't be replaced with part of itself" {
+  var assembly = three_sources_and(agp(["s 001 0400 01 F a 0001 400 ?"]))
+  before = assembly.write_agp(:layered)
+  assembly.replace(assembly.whole("s"), [piece("a", 100, 300)]) catch problem {
+    expect "{problem}" == "a:100..300 is already placed"
+  }
+
+  expect assembly.write_agp(:layered) == before
 }

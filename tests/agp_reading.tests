@@ -1,8 +1,8 @@
 import scaffolds { Assembly, GapDescription, Position, Span }
 import ./agp_sample {
-  agp, chr1_lines, chromosome, remark, s1_lines, scaffolders_text, three_sources, three_sources_and,
+  agp, chr1_lines, chromosome, remark, s1_lines, scaffolders_text, three_sources_and,
 }
-import ./sample { found, piece, telomere }
+import ./sample { found, piece, telomere, three_sources }
 
 test "a text's sources and objects are added to what's there" {
   var assembly = chromosome()
@@ -49,6 +49,15 @@ test "an object may hold one from an earlier text" {
   expect_scaffolders_answers(assembly)
 }
 
+test "a name that was used before keeps its old place in the list" {
+  var assembly = three_sources()
+  assembly.add_scaffold("s", [piece("a", 0, 400)])
+  assembly.add_scaffold("t", [piece("b", 0, 300)])
+  assembly.dissolve("s")
+  assembly.read_agp(agp(["u 1 200 1 W c 1 200 +", "s 1 400 1 W a 1 400 -"]))
+  expect assembly.scaffolds() == ["s", "t", "u"]
+}
+
 test "a text may declare a source that the assembly has, with the same length" {
   expect_scaffolders_answers(three_sources_and(scaffolders_text() + agp(["##source a 400"])))
 }
@@ -59,6 +68,12 @@ test "a component may have any of the letters, and only - is reversed" {
   assembly.read_agp(agp(["t 1 5 1 {letter} spare 2 6 {sign}"]))
   expect assembly.parts("t")
     == [piece("spare", 1, 6, if sign == "-" { :reversed } else { :forward })]
+}
+
+test "leading zeros, a component's letter and an unknown orientation aren't kept" {
+  assembly = three_sources_and(agp(["s 001 0400 01 F a 0001 400 ?"]))
+  expect assembly.write_agp(:layered)
+    == three_sources().write_agp(:layered) + agp(["s 1 400 1 W a 1 400 +"])
 }
 
 test "blank lines, comments and later columns are ignored, whatever ends the lines" {

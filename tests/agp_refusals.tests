@@ -1,8 +1,8 @@
 import scaffolds { AgpProblem, AgpReason, Assembly, Span }
 import ./agp_sample {
-  agp, chr1_lines, chromosome, problem_reading, remark, s1_lines, three_sources, three_sources_and,
+  agp, chr1_lines, chromosome, problem_reading, remark, s1_lines, three_sources_and,
 }
-import ./sample { piece }
+import ./sample { piece, three_sources }
 
 // Returns the reason that a text is refused, and expects its last line to be at fault.
 fn reason_for(lines: [Text]) -> AgpReason {
@@ -175,6 +175,18 @@ test "a carriage return in the middle of a word ends the line there" {
 test "a refusal says what's wrong in words" {
   expect "{problem_reading(chromosome(), agp(["", "t 1 1 1 W z 1 1 +"]))}"
     == "line 2: no sequence is named z"
+}
+
+test "a line that doesn't fit its object is refused in words that say how" {
+  (second, words) = each(
+    ("s 402 701 2 W b 1 300 +", "its object has a hole before it"),
+    ("s 401 700 3 W b 1 300 +", "its part number should be 2"),
+    ("s 401 700 2 W b 1 299 +", "it covers 300 positions of its object, but its part has 299"),
+    ("##known-gap s 1 400", "it doesn't match an N line of this text exactly"),
+  )
+
+  problem = problem_reading(three_sources(), agp(["s 1 400 1 W a 1 400 +", second]))
+  expect "{problem}" == "line 2: {words}"
 }
 
 test "a range in the words counts from 1, but one in the reason still counts from 0" {

@@ -1,5 +1,5 @@
 import scaffolds { AgpProblem, Assembly }
-import ./sample { piece, telomere }
+import ./sample { piece, telomere, three_sources }
 
 // Makes a text of lines in which a space stands for a tab.
 pub fn agp(lines: [Text], ending: Str = "\n") -> Text {
@@ -10,14 +10,6 @@ pub fn agp(lines: [Text], ending: Str = "\n") -> Text {
 pub fn read_back(text: Str) -> Assembly {
   var assembly = Assembly.new()
   assembly.read_agp(text)
-  assembly
-}
-
-pub const source_lengths: List<(Text, Int)> = [("a", 400), ("b", 300), ("c", 200)]
-
-pub fn three_sources() -> Assembly {
-  var assembly = Assembly.new()
-  for (name, length) in source_lengths { assembly.add_source(name, length) }
   assembly
 }
 

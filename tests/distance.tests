@@ -1,5 +1,5 @@
 import scaffolds { Position, Span }
-import ./sample { sample }
+import ./sample { piece, sample, three_sources }
 
 test "a length is uncertain if it has even one position of an estimated gap, at any level" {
   assembly = sample()
@@ -31,4 +31,13 @@ test "positions that no scaffold has together have no distance" {
   expect assembly.distance(Position("a", 99), Position("a", 100)) fails :no_such_position(
     Position("a", 100)
   )
+}
+
+test "a distance in or across an estimated gap is uncertain, until the gap is removed" {
+  var assembly = three_sources()
+  assembly.add_scaffold("s", [piece("a", 0, 400), :gap(100, :estimated), piece("b", 0, 300)])
+  expect assembly.distance(Position("a", 399), Position("b", 0)) == :uncertain(101)
+  expect assembly.distance(Position("s", 450), Position("s", 450)) == :uncertain(0)
+  assembly.remove(Span("s", 400, 500))
+  expect assembly.distance(Position("a", 399), Position("b", 0)) == :exact(1)
 }

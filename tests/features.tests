@@ -1,5 +1,7 @@
-import scaffolds { Assembly, CarriedFeature, Direction, Feature, Fragment, Position, Span }
-import ./sample { piece, sample, segment }
+import scaffolds {
+  Assembly, CarriedFeature, Direction, Feature, Fragment, GapDescription, Position, Span,
+}
+import ./sample { piece, sample, segment, three_sources }
 
 fn feature(name: Str, start: Int, end: Int, direction: Direction = :forward) -> Feature {
   Feature { span: Span(name, start, end), direction }
@@ -82,4 +84,20 @@ test "a feature whose end has no counterpart is broken, and one with none at all
   expect assembly.lift(:top).feature(feature("a", 70, 80))
     == :lost([segment("a", 70, 80, :unplaced)])
   expect assembly.lift(:top).feature(feature("a", 5, 5)) fails :bad_length(0)
+}
+
+test "a feature that's all in a gap is carried within its revision, and lost in any other" {
+  var assembly = three_sources()
+  centromere = GapDescription { gap_type: "centromere", has_linkage: false, evidence: "na" }
+  assembly.add_scaffold("s", [
+    piece("a", 0, 400),
+    :described_gap(50, :known, centromere),
+    piece("b", 0, 300),
+  ])
+  assembly.add_scaffold("chr", [piece("c", 0, 200), :scaffold("s", :reversed)])
+  in_gap = feature("s", 400, 450)
+  expect assembly.lift(:top).feature(in_gap) == :whole(feature("chr", 500, 550, :reversed))
+
+  unedited = assembly.revision()
+  expect assembly.lift_to(unedited).feature(in_gap) == :lost([segment("s", 400, 450, :gap(:known))])
 }

@@ -1,5 +1,5 @@
 import scaffolds { Placement, Position, Span }
-import ./sample { piece, sample }
+import ./sample { found, piece, sample, segment, three_sources }
 
 test "splitting a placed scaffold leaves both halves where they were" {
   var assembly = sample()
@@ -33,6 +33,24 @@ test "a join puts its gap between the two, and frees the second's name" {
   assembly.join("chr", :gap(100, :estimated), "t")
   expect assembly.parts("chr")[3..] == [:gap(100, :estimated), piece("b", 0, 10)]
   assembly.add_source("t", 1)
+}
+
+test "a join goes by each scaffold's own direction, so it can swap the two in a larger one" {
+  var assembly = three_sources()
+  assembly.add_scaffold("s", [piece("a", 0, 400)])
+  assembly.add_scaffold("t", [piece("b", 0, 300)])
+  assembly.add_scaffold("chr", [:scaffold("s", :reversed), :scaffold("t", :reversed)])
+  expect assembly.down(assembly.whole("chr")) == [
+    segment("chr", 0, 400, found("a", 0, 400, :reversed)),
+    segment("chr", 400, 700, found("b", 0, 300, :reversed)),
+  ]
+
+  assembly.join("s", :touching, "t")
+  expect assembly.parts("chr") == [:scaffold("s", :reversed)]
+  expect assembly.down(assembly.whole("chr")) == [
+    segment("chr", 0, 300, found("b", 0, 300, :reversed)),
+    segment("chr", 300, 700, found("a", 0, 400, :reversed)),
+  ]
 }
 
 test "a dissolved scaffold leaves its parts to the larger one, or else frees them" {

@@ -14,6 +14,14 @@ pub fn segment(name: Str, start: Int, end: Int, counterpart: Counterpart) -> Seg
   Segment { span: Span(name, start, end), counterpart }
 }
 
+pub const source_lengths: List<(Text, Int)> = [("a", 400), ("b", 300), ("c", 200)]
+
+pub fn three_sources() -> Assembly {
+  var assembly = Assembly.new()
+  for (name, length) in source_lengths { assembly.add_source(name, length) }
+  assembly
+}
+
 // Three sources, in two levels of scaffolds. An arrow shows which way a part faces.
 //
 //     s    0 --a:0..60--> 60 (10, estimated) 70 <--b:10..50-- 110
