@@ -24,7 +24,7 @@ fn archive_parts(flat: [Part]) -> List<Part> {
     invariant pieces_with_starts(parts) == pieces_with_starts(flat[..at])
     invariant if has_real_lengths(flat) { keeps_doubts(flat[..run_start], parts) }
 
-    if part is :gap(_, _) | :described_gap(_, _, _) { continue }
+    if part.view() is :gap(_) { continue }
     proof doubts_within(flat, run_start, at)
     if run_start < at { parts.push(merged_gap(flat[run_start..at])) }
     parts.push(part)
@@ -43,27 +43,24 @@ fn merged_gap(run: [Part]) -> Part {
     if run.any(part => has_doubt(part, doubt)) { has_doubt(result, doubt) }
   }
 
-  length = run.sum(gap_length)
+  length = run.sum(part => gap_in(part).length)
 
   // One gap with no linkage leaves the run's two sides unlinked, so it outranks any longer gap that
   // has linkage. Of those that tie, this takes the first.
-  chosen = run.max_by(gap => (is_unlinked_gap(gap), gap_length(gap))) else panic("a run has a gap")
-  var description = if chosen is :described_gap(_, _, own) { own } else { GapDescription {} }
+  chosen = run.max_by(part => rank_in_run(gap_in(part))) else panic("a run has a gap")
+  var description = copy gap_in(chosen).description
   if length != unknown_gap_length { description.letter = :n }
 
   // One estimate makes the total an estimate, even if the chosen gap is known.
-  :described_gap(length, if run.all(is_known_gap) { :known } else { :estimated }, description)
+  is_known = run.all(part => gap_in(part).kind is :known)
+  :described_gap(length, if is_known { :known } else { :estimated }, description)
 }
 
-fn gap_length(part: Part) -> Int {
-  match part {
-    :gap(length, _) | :described_gap(length, _, _) => length
-    else => panic("a run has only gaps")
-  }
-}
+fn rank_in_run(gap: Gap) -> (Bool, Int) { (not gap.description.has_linkage, gap.length) }
 
-fn is_unlinked_gap(part: Part) -> Bool {
-  part is :described_gap(_, _, GapDescription { has_linkage: false, .. })
+fn gap_in(part: Part) -> Gap {
+  :gap(gap) = part.view() else panic("a run has only gaps")
+  gap
 }
 
 spec fn is_gap(part: Part) -> Bool { part is :gap(_, _) | :described_gap(_, _, _) }
@@ -80,15 +77,6 @@ spec fn has_doubt(part: Part, doubt: Doubt) -> Bool {
 
 spec fn is_allowed_if_u(part: Part) -> Bool {
   if part is :described_gap(length, _, description) and description.letter is :u { length == 100 }
-}
-
-// Flat parts include no scaffolds.
-spec fn length_of(part: Part) -> Int {
-  match part {
-    :piece(span, _) => span.end - span.start
-    :gap(length, _) | :described_gap(length, _, _) => length
-    :scaffold(_, _) => 0
-  }
 }
 
 spec fn total_length(parts: [Part]) -> Int { parts.sum(part => length_of(part)) }

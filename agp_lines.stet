@@ -51,9 +51,9 @@ fn make_known(edit objects: Map<Text, List<PartLine>>, mark: MarkLine) {
   edit lines = objects.get(mark.span.name) else fail unmatched
   at = lines.partition_point(line => line.span.start < mark.span.start)
   if at == lines.size or lines[at].span != mark.span { fail unmatched }
-  :described_gap(length, _, description) = lines[at].part else fail unmatched
-  if description.letter is :u { fail unmatched }
-  lines[at].part = :described_gap(length, :known, description)
+  :gap(gap) = lines[at].part.view() else fail unmatched
+  if gap.description.letter is :u { fail unmatched }
+  lines[at].part = :described_gap(gap.length, :known, gap.description)
 }
 
 fn Document.add_line(edit self, number: Int, line: Str) {
@@ -162,10 +162,6 @@ spec fn cover_their_object(lines: [PartLine]) -> Bool {
   lines.size > 0 and every at, line in lines {
     line.span.start == (if at == 0 { 0 } else { lines[at - 1].span.end })
       and line.span.start < line.span.end
-      and line.span.end - line.span.start == match line.part {
-        :piece(span, _) => span.end - span.start
-        :gap(length, _) | :described_gap(length, _, _) => length
-        :scaffold(_, _) => 0
-      }
+      and line.span.end - line.span.start == length_of(line.part)
   }
 }

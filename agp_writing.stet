@@ -30,7 +30,7 @@ pub fn Assembly.write_agp(self, form: AgpForm) -> Text fails Problem {
     for index, part in parts {
       (length, columns) = @columns_for(part)
       place = "{writable(name)}\t{at + 1}\t{at + length}"
-      if is_known_gap(part) { comments.add("##known-gap\t{place}\n") }
+      if part.view() is :gap(gap) and gap.kind is :known { comments.add("##known-gap\t{place}\n") }
       objects.add("{place}\t{index + 1}\t{columns}\n")
       at += length
     }
@@ -56,22 +56,19 @@ fn Assembly.flat_parts(self, name: Str) -> List<Part> {
 }
 
 fn turned(part: Part) -> Part {
-  match part {
+  match part.view() {
     :piece(span, direction) => :piece(span, direction.inside(:reversed))
     :scaffold(name, direction) => :scaffold(name, direction.inside(:reversed))
-    :gap(_, _) | :described_gap(_, _, _) => part
+    :gap(_) => part
   }
 }
 
-fn is_known_gap(part: Part) -> Bool { part is :gap(_, :known) | :described_gap(_, :known, _) }
-
 // Returns a part's length, and the last five columns of its line.
 fn Assembly.columns_for(self, part: Part) -> (Int, Text) {
-  match part {
+  match part.view() {
     :piece(span, direction) => component_columns(span, direction)
     :scaffold(name, direction) => component_columns(@whole(name), direction)
-    :gap(length, _) => (length, gap_columns(length, terms.default_description))
-    :described_gap(length, _, description) => (length, gap_columns(length, description))
+    :gap(gap) => gap_columns(gap)
   }
 }
 
@@ -80,11 +77,11 @@ fn component_columns(span: Span, direction: Direction) -> (Int, Text) {
   (span.end - span.start, "W\t{writable(span.name)}\t{span.start + 1}\t{span.end}\t{sign}")
 }
 
-fn gap_columns(length: Int, description: GapDescription) -> Text {
-  GapDescription { letter, gap_type, has_linkage, evidence } = description
+fn gap_columns(gap: Gap) -> (Int, Text) {
+  GapDescription { letter, gap_type, has_linkage, evidence } = gap.description
   capital = if letter is :n { "N" } else { "U" }
   linkage = if has_linkage { "yes" } else { "no" }
-  "{capital}\t{length}\t{writable(gap_type)}\t{linkage}\t{writable(evidence)}"
+  (gap.length, "{capital}\t{gap.length}\t{writable(gap_type)}\t{linkage}\t{writable(evidence)}")
 }
 
 const separators = ascii_set("\t\r\n")

@@ -63,6 +63,15 @@ spec fn Assembly.has_items_of(self, before: Assembly) -> Bool {
   @has_sources_of(before) and every item: Position { @places(item) == before.places(item) }
 }
 
+// The length of a piece or a gap. Neither flat parts nor a text's lines include a `:scaffold`.
+spec fn length_of(part: Part) -> Int {
+  match part {
+    :piece(span, _) => span.end - span.start
+    :gap(length, _) | :described_gap(length, _, _) => length
+    :scaffold(_, _) => 0
+  }
+}
+
 // An item, as two revisions can both speak of it.
 spec data NamedItem { source: Text, source_length: Int, at: Int }
 

@@ -5,11 +5,13 @@ part of scaffolds
 // part, so the list doesn't depend on where earlier edits happened to cut.
 pub fn Assembly.parts(self, name: Str) -> List<Part> fails Problem {
   id = @layout.id_of(@scaffold_label(name))
+  length = @node(id).length
   var parts = List<Part>(), at = 0
-  while at < @node(id).length {
+  while at < length {
     spot = walk.part_at(@layout.forest, Spot { id, at })
-    add_part(edit parts, @part_from(spot))
-    at += @node(spot.id).length
+    node = @node(spot.id)
+    add_part(edit parts, @part_from(spot, node))
+    at += node.length
   }
 
   parts
@@ -27,8 +29,7 @@ pub fn Assembly.placement(self, name: Str) -> Placement? fails Problem {
 }
 
 // Describes the part that begins at a spot.
-fn Assembly.part_from(self, spot: Spot) -> Part {
-  node = @node(spot.id)
+fn Assembly.part_from(self, spot: Spot, node: Node) -> Part {
   match node.shape {
     :sequence(_, _) => :scaffold(@name_of(spot.id), spot.direction)
     :piece(stretch) => {
@@ -53,14 +54,17 @@ fn add_part(edit parts: List<Part>, take part: Part) {
   }
 }
 
+// Returns one part for two, if the second continues the first. Gaps are compared by what they are,
+// and not by which case they're written as.
 fn joined_part(first: Part, second: Part) -> Part? {
-  match (first, second) {
-    (:piece(a, way), :piece(b, other)) if way == other => :piece(try joined_span(a, b, way), way)
-    (:gap(a, kind), :gap(b, other)) if kind == other => :gap(a + b, kind)
-    (:described_gap(a, kind, description), :described_gap(b, other, next))
-      if kind == other and description == next => :described_gap(a + b, kind, description)
-    else => none
+  if (first, second) is (:piece(a, way), :piece(b, other)) {
+    return if way == other { :piece(try joined_span(a, b, way), way) } else { none }
   }
+
+  :gap(gap) = first.view() else return none
+  :gap(next) = second.view() else return none
+  if gap.kind != next.kind or gap.description != next.description { return none }
+  first.lengthened(next.length)
 }
 
 // Returns one span for two, if the second carries on from the first in this direction.
@@ -89,7 +93,7 @@ fn Assembly.check_parts(self, parts: [Part]) -> CheckedParts {
 }
 
 fn Assembly.check_part(self, part: Part) -> (Placing, Int) {
-  match part {
+  match part.view() {
     :piece(span, direction) => {
       source = @check_span(span)
       if not @layout.node_of(source).in_source { fail Problem.not_a_source(span.name) }
@@ -103,15 +107,12 @@ fn Assembly.check_part(self, part: Part) -> (Placing, Int) {
       if node.parent is not none { fail Problem.already_placed(Span(name, 0, node.length)) }
       (:scaffold(label, direction), node.length)
     }
-    :gap(length, kind) => (check_gap(length, kind, terms.default_description), length)
-    :described_gap(length, kind, description) => (check_gap(length, kind, description), length)
+    :gap(Gap { length, kind, description }) => {
+      if length < 1 { fail Problem.bad_length(length) }
+      if kind is :known and description.letter is :u { fail Problem.known_gap_is_u }
+      (:gap(length, kind, description), length)
+    }
   }
-}
-
-fn check_gap(length: Int, kind: GapKind, description: GapDescription) -> Placing {
-  if length < 1 { fail Problem.bad_length(length) }
-  if kind is :known and description.letter is :u { fail Problem.known_gap_is_u }
-  :gap(length, kind, description)
 }
 
 fn Assembly.check_unplaced(self, source: Label, span: Span) {

@@ -6,14 +6,15 @@
 
 pub module
 
-part problem, placing, lift, edits, joins, distance, features, meaning, lift_meaning, lemmas, laws
+part problem, gaps, placing, lift, edits, joins, distance, features
+part meaning, lift_meaning, lemmas, laws
 part agp_problem, agp_lines, agp_reading, agp_writing, agp_archive
 
 import graph
 import ./core/forest { Forest, Id, Item, Node }
 import ./core/layout { Layout, Placing }
 import ./core/names { Label, Names }
-import ./core/terms
+import ./core/terms { default_description }
 import ./core/walk { Goal, Range, Site, Spot }
 
 pub type Direction = terms.Direction
@@ -45,7 +46,7 @@ pub type Part =
   | piece(Span, Direction)
   // The whole of a smaller scaffold. Later edits to that one show in the larger one.
   | scaffold(Text, Direction)
-  // A number of positions that hold no items, with the default description, `GapDescription {}`.
+  // A number of positions that hold no items, with the default description.
   | gap(Int, GapKind)
   // A gap with a description of its own. If that's the default, it's listed as a `:gap`.
   | described_gap(Int, GapKind, GapDescription)

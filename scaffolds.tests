@@ -36,3 +36,12 @@ test "a problem says what's wrong in words" {
 }
 
 expect "{Counterpart.found(Span("a", 5, 9), :reversed)}" == "a:5..9, reversed"
+
+test "gaps are joined by what they are, whichever case each is written as" {
+  plain = Part.gap(1, :known)
+  described = Part.described_gap(1, :known, default_description)
+  joined = joined_part(each(plain, described), each(plain, described)) else panic("they're alike")
+  expect joined.view() is :gap(gap)
+    and (gap.length, gap.kind) == (2, :known)
+    and gap.description == default_description
+}

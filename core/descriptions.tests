@@ -1,5 +1,5 @@
 fn found(descriptions: Descriptions, label: Label?) -> GapDescription {
-  descriptions.get(label else return GapDescription {})
+  descriptions.get(label else return default_description)
 }
 
 test "two descriptions share a label only if they're equal" (a: GapDescription, b: GapDescription) {

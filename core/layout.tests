@@ -9,7 +9,10 @@ fn sample() -> Layout {
   var layout = Layout.new()
   layout.add_source(source, 8)
   layout.add_scaffold(inner, [:piece(source, 2, 6, :reversed)])
-  layout.add_scaffold(outer, [:gap(1, :known, GapDescription {}), :scaffold(inner, :forward)])
+  layout.add_scaffold(outer, [
+    :gap(1, :known, terms.default_description),
+    :scaffold(inner, :forward),
+  ])
   layout
 }
 

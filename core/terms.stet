@@ -22,4 +22,5 @@ pub data GapDescription {
   evidence: Text = "unspecified",
 }
 
+// What a gap has if it's given no description.
 pub const default_description = GapDescription {}
