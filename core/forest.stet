@@ -5,8 +5,8 @@
 // position is carried either way by descending to a leaf, crossing to its twin, and climbing.
 //
 // Only the few small edits in this file can change a node, and they join and part whole trees at
-// their roots. So the links, the totals and the twins agree after each one. layout.stet builds the
-// larger edits out of them.
+// their roots. So the links, the totals and the twins agree after each one. The module layout
+// builds the larger edits out of them.
 part changes
 
 import ./names { Label }

@@ -1,175 +1,209 @@
-// Says what a hole holds, for the claims in layout.stet. None of this is compiled.
+// Opens a sequence, which takes a node or a range out as a tree of its own and leaves a hole, and
+// fills the hole again, which rebuilds everything above it, up through the larger scaffolds.
 part of layout
 
-spec fn Hole.holds(self, id: Id) -> Bool {
-  any layer in @layers { layer.tree() == id }
-}
+// What was taken apart to reach a node, from the top down.
+type Hole { layers: List<Layer> }
+type Layer = after(Id) | before(Id) | within(Cover)
 
-// Each tree that has come loose since `before` is in the hole, or is the one that was taken out.
-spec fn Hole.accounts_for(self, forest: Forest, before: Forest, taken_out: Id?) -> Bool {
-  every id: Id {
-    if forest.is_loose(id) { before.is_loose(id) or @holds(id) or id == taken_out }
-  }
-}
+fn Hole.is_at_top(self) -> Bool { @layers.is_empty() }
 
-spec fn Layer.tree(self) -> Id? {
-  match self {
-    :after(id) | :before(id) => id
-    :within(_) => none
-  }
-}
-
-// Filling the hole ends with a sequence, and not with a loose tree.
-spec fn Hole.is_closed(self) -> Bool { @layers.first() is none | some(:within(_)) }
-
-// The items of the source that has a label.
-pub spec fn Layout.source(self, label: Label) -> Extent? {
-  claim if result is some(whole) { whole.source == label and whole.start == 0 }
-
-  (try @forest.heading(try @sequence_with(label))).extent()
-}
-
-// The same sources are there, with the same lengths.
-pub spec fn Layout.has_sources_of(self, other: Layout) -> Bool {
-  every label: Label { @source(label) == other.source(label) }
-}
-
-pub spec fn Layout.has_other_sources_of(self, other: Layout, changed: Label) -> Bool {
-  every label: Label { label == changed or @source(label) == other.source(label) }
-}
-
-// The source that these layers make when they're put around some items, if they make one in order.
-spec fn rebuilt(forest: Forest, layers: [Layer], inside: Extent) -> Extent? {
-  claim if result is some(whole) { whole.source == inside.source }
-
-  last = try layers.last()
-  rest = layers[..layers.size - 1]
-  if last is :within(cover) {
-    is_whole = rest.is_empty() and cover == Cover { label: inside.source } and inside.start == 0
-    return if is_whole { inside } else { none }
-  }
-
-  strip = try forest.strip_of(last.tree())
-  if any layer in rest { layer.tree() == last.tree() } { return none }
-  touches = if last is :after(_) {
-    strip.is_just_before(inside)
+// Makes a node a tree of its own, facing as it did in the sequence that held it. This and `fill`
+// are loops, since scaffolds can be nested to any depth.
+fn Layout.open(edit self, id: Id) -> Hole {
+  proved require @forest.has_no_strips()
+  claim result.is_closed() and result.accounts_for(@forest, old @forest, id)
+  claim result.restores(self, old self, id)
+  claim result.is_at_top() == ((old @forest).parent(id) is none)
+  claim @forest.has_stretches_of(old @forest) and @forest.heading(id) == (old @forest).heading(id)
+  claim if result.is_at_top() {
+    identical(self, old self) and @forest.heading(id) is not none
   } else {
-    inside.is_just_before(strip)
+    @forest.strip(id) == (old @forest).extent(id)
   }
 
-  if touches { rebuilt(forest, rest, last.around(strip, inside)) } else { none }
-}
-
-spec fn Layer.around(self, strip: Extent, inside: Extent) -> Extent {
-  if self is :after(_) {
-    Extent { ..inside, start: strip.start }
-  } else {
-    Extent { ..inside, end: strip.end }
+  var path: List<Id> = [id], hole = Hole { layers: [] }
+  while @forest.node(path[path.size - 1]).parent is some(parent) { path.push(parent) }
+  if @forest.node(path[path.size - 1]).shape is not :sequence(_, _) {
+    panic("a sequence holds what's opened")
   }
-}
 
-// The source that these layers make around a tree, if any.
-spec fn source_from(forest: Forest, layers: [Layer], tree: Id?) -> Extent? {
-  rebuilt(forest, layers, try forest.strip_of(tree))
-}
+  for at in reverse 1..path.size {
+    invariant every step in 1..at { @forest.parent(path[step - 1]) == path[step] }
 
-// Putting the layers around the tree would leave no strips. Either there are none, or those in the
-// layers and the tree are all of them, and make one source.
-spec fn fits(forest: Forest, layers: [Layer], tree: Id?) -> Bool {
-  if forest.strip_of(tree) is none { return forest.has_no_strips() }
-  source_from(forest, layers, tree) is not none and every id: Id {
-    if forest.strip(id) is not none {
-      (id == tree) != any layer in layers { layer.tree() == id }
+    // Filling the hole with what's left would bring back every source.
+    invariant hole.restores(self, old self, path[at - 1])
+    invariant @forest.extent(id) == (old @forest).extent(id)
+      and @forest.heading(id) == (old @forest).heading(id)
+    invariant if hole.is_at_top() {
+      identical(self, old self) and at == path.size
+    } else {
+      @forest.strip(path[at - 1]) == @forest.extent(path[at - 1])
     }
+
+    @peel(edit hole, path[at], path[at - 1], proof_only(old self))
   }
+
+  hole
 }
 
-// Filling the hole would bring back the sources that there were `before`.
-spec fn Hole.restores(self, layout: Layout, before: Layout, contents: Id?) -> Bool {
-  fits(layout.forest, @layers, contents) and match source_from(layout.forest, @layers, contents) {
-    some(whole) =>
-      before.source(whole.source) == whole and layout.has_other_sources_of(before, whole.source)
-    none => layout.has_sources_of(before)
+// Takes a root apart, and adds all of it to the hole but for one child. `first` is the layout as it
+// was before the hole was begun.
+fn Layout.peel(edit self, edit hole: Hole, root: Id, child: Id, first: ProofOnly<Layout>) {
+  proved require @forest.parent(child) == root
+  proved require hole.is_closed() and hole.accounts_for(@forest, first.forest, root)
+  proved require hole.restores(self, first, root)
+  proved require if hole.is_at_top() {
+    @forest.heading(root) is not none
+  } else {
+    @forest.strip(root) == @forest.extent(root)
   }
-}
 
-// Layers that make a source hold only strips, and depend on nothing else.
-proof fn rebuilt_alike(before: Forest, after: Forest, layers: [Layer], inside: Extent) {
-  claim if rebuilt(before, layers, inside) is not none {
-    every layer in layers {
-      if layer.tree() is some(id) { before.strip(id) is not none }
+  claim not hole.is_at_top()
+    and hole.is_closed()
+    and hole.accounts_for(@forest, first.forest, child)
+  claim hole.restores(self, first, child)
+  claim @forest.has_stretches_of(old @forest) and @forest.strip(child) == @forest.extent(child)
+  claim (old @forest).parent(root) is none
+  claim every id: Id {
+    if id != root {
+      @forest.extent(id) == (old @forest).extent(id)
+        and @forest.heading(id) == (old @forest).heading(id)
+        and ((old @forest).parent(id) == root or @forest.parent(id) == (old @forest).parent(id))
     }
   }
 
-  claim if every layer in layers {
-    after.strip_of(layer.tree()) == before.strip_of(layer.tree())
-  } {
-    rebuilt(after, layers, inside) == rebuilt(before, layers, inside)
-  }
+  if @forest.node(root).shape is :pair(_, _) {
+    (left, right) = @forest.unlink(root)
+    layer: Layer = if left == child { :before(right) } else { :after(left) }
+    proof if (old @forest).strip(root) is not none {
+      layer_added(old @forest, @forest, hole.layers, root, layer, child)
+    }
 
-  if layers.last() is some(last) and before.strip_of(last.tree()) is some(strip) {
-    rebuilt_alike(before, after, layers[..layers.size - 1], last.around(strip, inside))
-  }
-}
-
-// Taking a sequence's contents out of it makes a hole that they fit.
-proof fn source_opened(forest: Forest, layers: [Layer], cover: Cover, body: Id) {
-  require forest.can_wrap(cover, body), forest.strip(body) is none or layers.is_empty()
-  require every id: Id { id == body or forest.strip(id) is none }
-  claim fits(forest, layers + [:within(cover)], body)
-  claim source_from(forest, layers + [:within(cover)], body) == forest.strip(body)
-}
-
-// A strip can be exchanged for another that has the same items.
-proof fn strip_exchanged(before: Forest, after: Forest, layers: [Layer], taken: Id, made: Id) {
-  require fits(before, layers, taken), after.trades(before, [taken], [made])
-  require before.strip(taken) is not none, after.strip(made) == before.strip(taken)
-  claim fits(after, layers, made)
-  claim source_from(after, layers, made) == source_from(before, layers, taken)
-
-  if before.strip(taken) is some(inside) { rebuilt_alike(before, after, layers, inside) }
-}
-
-// Taking a pair of strips apart adds a layer to a hole, and changes nothing else about it.
-proof fn layer_added(
-  before: Forest,
-  after: Forest,
-  layers: [Layer],
-  pair: Id,
-  layer: Layer,
-  inner: Id,
-) {
-  require fits(before, layers, pair), before.strip(pair) is not none
-  require layer.halves(inner) is some((left, right))
-    and after.trades(before, [pair], [left, right])
-    and after.can_link(left, right)
-    and before.strip(pair) == after.joined_strip(left, right)
-  claim fits(after, layers + [layer], inner)
-  claim source_from(after, layers + [layer], inner) == source_from(before, layers, pair)
-
-  if before.strip(pair) is some(inside) { rebuilt_alike(before, after, layers, inside) }
-  prove (layers + [layer])[..layers.size] == layers
-}
-
-// Linking them again takes the layer away.
-proof fn layer_removed(before: Forest, after: Forest, layers: [Layer], inner: Id, pair: Id) {
-  require fits(before, layers, inner), before.strip(inner) is not none, layers.size > 0
-  require layers[layers.size - 1].halves(inner) is some((left, right))
-    and after.trades(before, [left, right], [pair])
-    and after.strip(pair) == before.joined_strip(left, right)
-  claim fits(after, layers[..layers.size - 1], pair)
-  claim source_from(after, layers[..layers.size - 1], pair) == source_from(before, layers, inner)
-
-  if after.strip(pair) is some(inside) {
-    rebuilt_alike(before, after, layers[..layers.size - 1], inside)
+    hole.layers.push(layer)
+  } else {
+    (cover, _) = @unwrap(root)
+    proof source_opened(@forest, hole.layers, cover, child)
+    hole.layers.push(:within(cover))
   }
 }
 
-// The left and right halves of the pair that a layer makes with a tree.
-spec fn Layer.halves(self, inner: Id) -> (Id, Id)? {
-  match self {
-    :after(left) => (left, inner)
-    :before(right) => (inner, right)
-    :within(_) => none
+// Takes a sequence out of whatever holds it, and then takes its contents out of it.
+fn Layout.open_contents(edit self, label: Label) -> (Hole, Cover, Id) {
+  proved require @forest.has_no_strips()
+  claim result.0.is_closed()
+  claim result.0.accounts_for(@forest, old @forest, result.2)
+  claim result.1.label == label and @forest.can_wrap(result.1, result.2)
+  claim @forest.strip(result.2) == (old self).source(label) and @source(label) is none
+  claim every id: Id { id == result.2 or @forest.strip(id) is none }
+  claim @has_other_sources_of(old self, label)
+    and (result.0.is_at_top() or (old self).source(label) is none)
+  claim @forest.has_stretches_of(old @forest)
+  claim (old self).sequence_with(label) is some(id)
+    and result.0.is_at_top() == ((old @forest).parent(id) is none)
+
+  sequence = @id_of(label)
+  hole = @open(sequence)
+  (cover, body) = @unwrap(sequence)
+  (hole, cover, body)
+}
+
+// Takes a range out of a sequence. Neither of its ends may be inside a smaller scaffold.
+fn Layout.open_range(edit self, label: Label, start: Int, end: Int) -> (Hole, Id?) {
+  proved require @forest.has_no_strips()
+  claim result.0.is_closed() and not result.0.is_at_top()
+  claim result.0.accounts_for(@forest, old @forest, result.1)
+  claim @forest.places_same_items(old @forest)
+  claim if start == end { result.1 is none }
+  claim if (old self).source(label) is none {
+    @forest.has_no_strips() and @has_sources_of(old self)
+  }
+
+  claim if (old self).source(label) is not none and start < end {
+    @forest.strip_of(result.1) == Extent { source: label, start, end }
+      and result.0.restores(self, old self, result.1)
+  }
+
+  (outer, cover, body) = @open_contents(label)
+  var hole = outer
+  proof source_opened(@forest, hole.layers, cover, body)
+  hole.layers.push(:within(cover))
+  spec whole = @forest
+  (rest, tail) = @cut(body, end)
+  proof if rest is some(inner) and whole.strip(body) is not none {
+    if tail is some(id) {
+      layer_added(whole, @forest, hole.layers, body, :before(id), inner)
+    } else {
+      strip_exchanged(whole, @forest, hole.layers, body, inner)
+    }
+  }
+
+  if tail is some(id) { hole.layers.push(:before(id)) }
+  spec shortened = @forest
+  (head, range) = if start == end { (rest, none) } else { @cut(rest, start) }
+  proof if rest is some(tree) and range is some(inner) and whole.strip(body) is not none {
+    if head is some(id) {
+      layer_added(shortened, @forest, hole.layers, tree, :after(id), inner)
+    } else {
+      strip_exchanged(shortened, @forest, hole.layers, tree, inner)
+    }
+  }
+
+  if head is some(id) { hole.layers.push(:after(id)) }
+  (hole, range)
+}
+
+fn Layout.fill(edit self, take hole: Hole, contents: Id?) {
+  proved require hole.is_closed() and fits(@forest, hole.layers, contents)
+  claim @forest.has_stretches_of(old @forest) and @forest.has_no_strips()
+  claim every id: Id {
+    if @forest.is_loose(id) {
+      (old @forest).is_loose(id)
+        and not (old hole).holds(id)
+        and (id != contents or (old hole).is_at_top())
+    }
+  }
+
+  claim match source_from(old @forest, (old hole).layers, contents) {
+    some(whole) => @source(whole.source) == whole and @has_other_sources_of(old self, whole.source)
+    none => @has_sources_of(old self)
+  }
+
+  var tree = contents
+  for at, layer in reverse hole.layers {
+    invariant every id: Id {
+      if @forest.is_loose(id) and id != tree {
+        (old @forest).is_loose(id)
+          and id != contents
+          and every done in at..hole.layers.size { hole.layers[done].tree() != id }
+      }
+    }
+
+    // The outermost layer is a sequence, so nothing is loose at the end.
+    invariant if at == 0 and not hole.is_at_top() {
+      tree is some(top) and not @forest.is_loose(top)
+    }
+
+    // If a source is open, the layers that are left still make that source.
+    invariant fits(@forest, hole.layers[..at], tree)
+    invariant match source_from(old @forest, hole.layers, contents) {
+      some(whole) if at == 0 =>
+        @source(whole.source) == whole and @has_other_sources_of(old self, whole.source)
+      other => @has_sources_of(old self) and source_from(@forest, hole.layers[..at], tree) == other
+    }
+
+    spec (before, inner) = (@forest, tree)
+    tree = match layer {
+      :after(left) => concat_optional(edit @forest, left, tree)
+      :before(right) => concat_optional(edit @forest, tree, right)
+      :within(cover) => @wrap(cover, tree else panic("no edit leaves a sequence empty"))
+    }
+
+    proof if inner is some(strip)
+        and before.strip(strip) is not none
+        and layer is not :within(_)
+        and tree is some(pair) {
+      layer_removed(before, @forest, hole.layers[..at + 1], strip, pair)
+    }
   }
 }
