@@ -4,7 +4,7 @@ part of layout
 
 // Parts a tree into its first `at` positions and the rest.
 // allow(may-not-terminate): each call goes one pair further down a balanced tree
-fn Layout.cut(edit self, tree: Id?, at: Int) -> (Id?, Id?) {
+fn Layout.cut_loose_tree(edit self, tree: Id?, at: Int) -> (Id?, Id?) {
   proved require tree is none or @forest.strip_of(tree) is not none or @forest.has_no_strips()
   claim @forest.trades(old @forest, [tree], [result.0, result.1])
   claim @has_sources_of(old self)
@@ -16,23 +16,25 @@ fn Layout.cut(edit self, tree: Id?, at: Int) -> (Id?, Id?) {
   id = tree else panic("a cut is inside its tree")
   if at == @forest.node(id).length { return (id, none) }
   if @forest.node(id).shape is not :pair(_, _) {
-    (first, second) = @cut_leaf(id, at)
+    (first, second) = @cut_loose_leaf(id, at)
     return (first, second)
   }
 
   (left, right) = @forest.unlink(id)
   middle = @forest.node(left).length
   if at <= middle {
-    (head, rest) = @cut(left, at)
+    (head, rest) = @cut_loose_tree(left, at)
     (head, concat_optional(edit @forest, rest, right))
   } else {
-    (rest, tail) = @cut(right, at - middle)
+    (rest, tail) = @cut_loose_tree(right, at - middle)
     (concat_optional(edit @forest, left, rest), tail)
   }
 }
 
+// The same for a leaf, at a position inside it. Cutting a piece also cuts the stretch that it
+// places.
 // allow(may-not-terminate): only a piece calls this again, and for a stretch
-fn Layout.cut_leaf(edit self, leaf: Id, at: Int) -> (Id, Id) {
+fn Layout.cut_loose_leaf(edit self, leaf: Id, at: Int) -> (Id, Id) {
   proved require @forest.strip(leaf) is not none or @forest.has_no_strips()
   claim @forest.trades(old @forest, [leaf], [result.0, result.1])
   claim @has_sources_of(old self)
@@ -56,7 +58,7 @@ fn Layout.cut_leaf(edit self, leaf: Id, at: Int) -> (Id, Id) {
     )
     :piece(stretch) => {
       // Twins are the same length, so the source is cut at the same place.
-      (low, high) = @cut_in_source(stretch, own_at)
+      (low, high) = @cut_stretch_in_two(stretch, own_at)
       (@forest.add_piece(low), @forest.add_piece(high))
     }
     else => panic("no cut is inside a smaller scaffold")
@@ -69,7 +71,7 @@ fn Layout.cut_leaf(edit self, leaf: Id, at: Int) -> (Id, Id) {
 
 // Cuts a stretch in two, and leaves both halves in its source.
 // allow(may-not-terminate): a stretch is cut without calling this again
-fn Layout.cut_in_source(edit self, stretch: Id, at: Int) -> (Id, Id) {
+fn Layout.cut_stretch_in_two(edit self, stretch: Id, at: Int) -> (Id, Id) {
   proved require @forest.has_no_strips()
     and @forest.extent(stretch) is not none
     and @forest.heading(stretch) is none
@@ -83,7 +85,7 @@ fn Layout.cut_in_source(edit self, stretch: Id, at: Int) -> (Id, Id) {
 
   hole = @open(stretch)
   spec opened = @forest
-  (low, high) = @cut_leaf(stretch, at)
+  (low, high) = @cut_loose_leaf(stretch, at)
   halves = @forest.link(low, high)
   proof strip_exchanged(opened, @forest, hole.layers, stretch, halves)
   @fill(hole, halves)
@@ -91,7 +93,7 @@ fn Layout.cut_in_source(edit self, stretch: Id, at: Int) -> (Id, Id) {
 }
 
 // Makes a range of a stretch into a stretch of its own, which stays in its source.
-fn Layout.cut_out(edit self, stretch: Id, start: Int, end: Int) -> Id {
+fn Layout.cut_stretch_to_range(edit self, stretch: Id, start: Int, end: Int) -> Id {
   require @forest.node(stretch).shape is :stretch(none)
   proved require @forest.has_no_strips()
   claim @forest.trades(old @forest, [], [])
@@ -99,8 +101,8 @@ fn Layout.cut_out(edit self, stretch: Id, start: Int, end: Int) -> Id {
 
   hole = @open(stretch)
   spec opened = @forest
-  (rest, tail) = @cut(stretch, end)
-  (head, some(middle)) = @cut(rest, start) else panic("a piece has a position")
+  (rest, tail) = @cut_loose_tree(stretch, end)
+  (head, some(middle)) = @cut_loose_tree(rest, start) else panic("a piece has a position")
   front = concat_optional(edit @forest, head, middle)
   whole = concat_optional(edit @forest, front, tail)
   proof if whole is some(strip) {

@@ -129,7 +129,7 @@ fn Layout.open_range(edit self, label: Label, start: Int, end: Int) -> (Hole, Id
   proof source_opened(@forest, hole.layers, cover, body)
   hole.layers.push(:within(cover))
   spec whole = @forest
-  (rest, tail) = @cut(body, end)
+  (rest, tail) = @cut_loose_tree(body, end)
   proof if rest is some(inner) and whole.strip(body) is not none {
     if tail is some(id) {
       layer_added(whole, @forest, hole.layers, body, :before(id), inner)
@@ -140,7 +140,7 @@ fn Layout.open_range(edit self, label: Label, start: Int, end: Int) -> (Hole, Id
 
   if tail is some(id) { hole.layers.push(:before(id)) }
   spec shortened = @forest
-  (head, range) = if start == end { (rest, none) } else { @cut(rest, start) }
+  (head, range) = if start == end { (rest, none) } else { @cut_loose_tree(rest, start) }
   proof if rest is some(tree) and range is some(inner) and whole.strip(body) is not none {
     if head is some(id) {
       layer_added(shortened, @forest, hole.layers, tree, :after(id), inner)

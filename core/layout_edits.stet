@@ -74,7 +74,7 @@ pub fn Layout.split(edit self, label: Label, at: Int, new_label: Label) {
   claim @forest.places_same_items(old @forest)
 
   (hole, cover, body) = @open_contents(label)
-  (some(head), some(tail)) = @cut(body, at) else panic("neither half is empty")
+  (some(head), some(tail)) = @cut_loose_tree(body, at) else panic("neither half is empty")
   first = @wrap(cover, head)
   second = @wrap(Cover { ..cover, label: new_label }, tail)
   if hole.is_at_top() { return }

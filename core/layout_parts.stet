@@ -53,7 +53,7 @@ fn Layout.add_piece(edit self, source: Label, start: Int, end: Int) -> Id {
   // The range is usually within one stretch, and cutting that rebuilds only the path down to it.
   first = walk.descend(@forest, Spot { id: @id_of(source), at: start })
   if end - start <= walk.length_ahead(@forest, first) {
-    return @forest.add_piece(@cut_out(first.id, first.at, first.at + (end - start)))
+    return @forest.add_piece(@cut_stretch_to_range(first.id, first.at, first.at + (end - start)))
   }
 
   // It may be several stretches, if it has been placed before, so they're replaced with one.
