@@ -3,6 +3,15 @@
 //
 // An Assembly holds names and coordinates, and never the items themselves. Positions count from 0,
 // and a range includes its start but not its end.
+//
+// Start here. This module and its parts, which are the other files of this folder, speak of a
+// caller's names and positions, and check each call. core/ does the work, on labels and trees. Its
+// forest.stet says what the trees are, walk.stet reads them, and layout.stet edits them.
+//
+// The proofs have the same two layers. A file with "meaning" in its name defines the words that
+// claims use, and one with "lemmas" has the steps that their proofs need. Those in core/ are about
+// trees, and those here take the results over to names and positions. laws.stet has the spec's
+// rules.
 
 pub module
 
