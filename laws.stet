@@ -12,6 +12,16 @@ pub proof fn nothing_is_placed_twice(assembly: Assembly, a: Position, b: Positio
     a == b
   }
 
+  // Nor are two of them carried to one position of any other sequence.
+  claim every target: Target {
+    if assembly.lift(target) returns lift
+        and lift.position(a) returns :found(from_a, _)
+        and lift.position(b) returns :found(from_b, _)
+        and from_a == from_b {
+      a == b
+    }
+  }
+
   if assembly.site(a.name, a.at) is some(site) { walk.on_top_once(assembly.forest(), site) }
 }
 
@@ -60,6 +70,20 @@ pub proof fn only_gaps_have_no_item(assembly: Assembly, start: Position) {
     }
   }
 
+  // Whatever the target, a position that's found is in the same kind of gap as it was, or in none
+  // if it was in none. And one that's in a gap isn't found in a source.
+  claim every target: Target {
+    if assembly.site(start.name, start.at) is some(site)
+        and assembly.lift(target) returns lift
+        and lift.position(start) returns :found(span, _) {
+      assembly.site(span.name, span.start) is some(there)
+        and walk.gap_at(assembly.forest(), there) == walk.gap_at(assembly.forest(), site)
+        and (walk.gap_at(assembly.forest(), site) is none
+          or assembly.source_length(span.name) is none)
+    }
+  }
+
+  sources_have_no_gaps(assembly)
   if assembly.site(start.name, start.at) is some(site)
       and assembly.lift(:sources) returns down
       and down.position(start) returns counterpart {

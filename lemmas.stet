@@ -95,6 +95,18 @@ proof fn source_shows_itself(assembly: Assembly, source: Text, at: Int) {
   }
 }
 
+proof fn sources_have_no_gaps(assembly: Assembly) {
+  claim every site: Site {
+    if walk.exists(assembly.forest(), site) and assembly.forest().nodes()[site.id].in_source {
+      walk.gap_at(assembly.forest(), site) is none
+    }
+  } by {
+    if walk.exists(assembly.forest(), site) and assembly.forest().nodes()[site.id].in_source {
+      walk.shows_its_own_item(assembly.forest(), site)
+    }
+  }
+}
+
 // No other position of the same sequence shows the item that this one does.
 proof fn item_is_shown_once(assembly: Assembly, site: Site) {
   spec forest = assembly.forest()

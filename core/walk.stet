@@ -1,5 +1,5 @@
 // Carries a position from one sequence of a forest to another.
-part walk_meaning, walk_items, walk_lemmas, laws
+part walk_meaning, walk_items, walk_lemmas
 
 import ./forest { Forest, Id, Item, Node }
 import ./terms { Direction, GapKind }

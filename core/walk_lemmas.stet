@@ -1,4 +1,4 @@
-// The facts about trees that the proofs of walk.stet and its laws rest on.
+// The facts about trees that the proofs of walk.stet and of its callers rest on.
 part of walk
 
 proof fn over_shows_the_same(forest: Forest, high: Site, low: Site) {
