@@ -289,24 +289,3 @@ proof fn segment_is_added(
   require next.span.name == done.name, next.span.start == done.end
   claim lift.accounts_for(Span { ..done, end: next.span.end }, after)
 }
-
-// `next` has been put at the end, or joined to the segment that was last.
-spec fn is_added(before: [Segment], next: Segment, after: [Segment]) -> Bool {
-  after == before + [next]
-    or (before.last() is some(last)
-      and after.last() is some(joined)
-      and after == before.with_item_at(before.size - 1, joined)
-      and joined.span == Span { ..last.span, end: next.span.end }
-      and is_joined(last.counterpart, next.counterpart, joined.counterpart))
-}
-
-// The second counterpart carries on from the first, and `joined` is the two together.
-spec fn is_joined(first: Counterpart, second: Counterpart, joined: Counterpart) -> Bool {
-  (:found(a, way), :found(b, other)) =
-    (first, second) else return first == second and joined == first
-  (low, high) = if way is :forward { (a, b) } else { (b, a) }
-  way == other
-    and a.name == b.name
-    and low.end == high.start
-    and joined == :found(Span { ..low, end: high.end }, way)
-}

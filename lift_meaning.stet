@@ -118,3 +118,24 @@ spec fn Lift.carries_run(self, spot: Spot, counterpart: Counterpart, length: Int
     @is_right(spot.ahead(steps), spot.direction, nth(counterpart, steps))
   }
 }
+
+// `next` has been put at the end, or joined to the segment that was last.
+spec fn is_added(before: [Segment], next: Segment, after: [Segment]) -> Bool {
+  after == before + [next]
+    or (before.last() is some(last)
+      and after.last() is some(joined)
+      and after == before.with_item_at(before.size - 1, joined)
+      and joined.span == Span { ..last.span, end: next.span.end }
+      and is_joined(last.counterpart, next.counterpart, joined.counterpart))
+}
+
+// The second counterpart carries on from the first, and `joined` is the two together.
+spec fn is_joined(first: Counterpart, second: Counterpart, joined: Counterpart) -> Bool {
+  (:found(a, way), :found(b, other)) =
+    (first, second) else return first == second and joined == first
+  (low, high) = if way is :forward { (a, b) } else { (b, a) }
+  way == other
+    and a.name == b.name
+    and low.end == high.start
+    and joined == :found(Span { ..low, end: high.end }, way)
+}
