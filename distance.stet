@@ -1,4 +1,4 @@
-// Measures lengths and distances, and marks those that rest on an estimate.
+// Measures lengths and distances, and says which of them rest on an estimate.
 part of scaffolds
 
 pub type Distance = exact(Int) | uncertain(Int)
@@ -16,14 +16,15 @@ Distance is Shown {
 pub fn Assembly.length(self, span: Span) -> Distance fails Problem {
   claim succeeds == @has_span(span)
   claim if succeeds {
-    @id_named(span.name) is some(id)
-      and @is_marked(result, span.end - span.start, id, span.start, span.end - 1)
+    @id_named(span.name) is some(id) and @is_measured(result, span.end - span.start, Range {
+      id,
+      start: span.start,
+      end: span.end,
+    })
   }
 
   id = @layout.id_of(@check_span(span))
-  length = span.end - span.start
-  if length == 0 { return :exact(0) }
-  marked(length, walk.has_estimate(@layout.forest, id, span.start, span.end - 1))
+  @measure(span.end - span.start, Range { id, start: span.start, end: span.end })
 }
 
 // How far apart two positions of any sequences are in the top scaffold that holds them both, so
@@ -37,8 +38,11 @@ pub fn Assembly.distance(self, one: Position, other: Position) -> Distance? fail
     every a: Site {
       every b: Site {
         if @is_on_top(one, a) and @is_on_top(other, b) and a.id == b.id {
-          result is some(distance)
-            and @is_marked(distance, (a.at - b.at).abs(), a.id, min(a.at, b.at), max(a.at, b.at))
+          result is some(distance) and @is_measured(distance, (a.at - b.at).abs(), Range {
+            id: a.id,
+            start: min(a.at, b.at),
+            end: max(a.at, b.at) + 1,
+          })
         }
       }
     }
@@ -54,7 +58,7 @@ pub fn Assembly.distance(self, one: Position, other: Position) -> Distance? fail
   (some(a), some(b)) = (@in_top(one), @in_top(other)) else return none
   if a.id != b.id { return none }
   (first, last) = (min(a.at, b.at), max(a.at, b.at))
-  marked(last - first, walk.has_estimate(@layout.forest, a.id, first, last))
+  @measure(last - first, Range { id: a.id, start: first, end: last + 1 })
 }
 
 fn Assembly.in_top(self, position: Position) -> Spot? {
@@ -71,20 +75,14 @@ fn Assembly.in_top(self, position: Position) -> Spot? {
   spot
 }
 
-fn marked(length: Int, has_estimate: Bool) -> Distance {
-  if has_estimate { :uncertain(length) } else { :exact(length) }
+// Returns a length, which is uncertain if the range that it covers has an estimate.
+fn Assembly.measure(self, length: Int, covered: Range) -> Distance {
+  if walk.has_estimate(@layout.forest, covered) { :uncertain(length) } else { :exact(length) }
 }
 
-// The distance has this length, and is uncertain exactly if the positions include an estimated one.
-spec fn Assembly.is_marked(
-  self,
-  distance: Distance,
-  length: Int,
-  id: Id,
-  first: Int,
-  last: Int,
-) -> Bool {
-  crosses = walk.crosses_estimate(@layout.forest, id, first, last)
+// The distance has this length, and is uncertain exactly if the range has an estimated position.
+spec fn Assembly.is_measured(self, distance: Distance, length: Int, covered: Range) -> Bool {
+  crosses = walk.crosses_estimate(@layout.forest, covered)
   match distance {
     :exact(n) => n == length and not crosses
     :uncertain(n) => n == length and crosses

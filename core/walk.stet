@@ -7,6 +7,9 @@ import ./terms { Direction, GapKind }
 // A position in a node, counted as if the node weren't reversed in its parent, and a way to face.
 pub data Spot { id: Id, at: Int, direction: Direction = :forward }
 
+// Some positions of a node, counted as a Spot's is. It includes its start but not its end.
+pub data Range { id: Id, start: Int, end: Int }
+
 // The sequences that a position may be carried to.
 pub type Goal = nearest | top | level(Int) | sequence(Id)
 
@@ -216,17 +219,16 @@ pub fn part_at(forest: Forest, in_sequence: Spot) -> Spot {
   spot
 }
 
-// Whether any position of a node from `first` to `last`, inclusive, is in an estimated gap.
-pub fn has_estimate(forest: Forest, id: Id, first: Int, last: Int) -> Bool {
-  spec is_range = first <= last
-    and exists(forest, Site { id, at: first })
-    and exists(forest, Site { id, at: last })
-  claim if is_range { result == crosses_estimate(forest, id, first, last) } by {
-    count_finds_estimates(forest, id, first, last)
+// Whether any position of a range is in an estimated gap.
+pub fn has_estimate(forest: Forest, range: Range) -> Bool {
+  claim if is_inside(forest, range) { result == crosses_estimate(forest, range) } by {
+    if range.start < range.end { count_finds_estimates(forest, range) }
   }
 
-  before = estimated_behind(forest, Spot { id, at: first })
-  after = estimated_behind(forest, Spot { id, at: last, direction: :reversed })
+  Range { id, start, end } = range
+  if start == end { return false }
+  before = estimated_behind(forest, Spot { id, at: start })
+  after = estimated_behind(forest, Spot { id, at: end - 1, direction: :reversed })
   before + after < forest.node(id).estimated
 }
 
@@ -253,9 +255,6 @@ fn estimated_behind(forest: Forest, start: Spot) -> Int {
   if leaf.shape is :gap(:estimated, _) { count += leaf.length - length_ahead(forest, spot) }
   count
 }
-
-// Some positions of a node, counted as a Spot's is.
-pub data Range { id: Id, start: Int, end: Int }
 
 // Whether any position of a range is an item, and not in a gap. This only enters the nodes that an
 // end of the range cuts, so it takes no longer than descending to those two ends. It's a loop,

@@ -52,3 +52,10 @@ test "a range has items exactly if it has a position of the piece" {
   end = each(start..=11)
   expect has_items(forest, Range { id: outer, start, end }) == (max(start, 3) < min(end, 9))
 }
+
+test "a range has an estimate exactly if it has a position of the estimated gap" {
+  Sample { forest, outer, .. } = sample()
+  start = each(0..=11)
+  end = each(start..=11)
+  expect has_estimate(forest, Range { id: outer, start, end }) == (start < min(end, 3))
+}

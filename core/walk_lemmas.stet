@@ -184,20 +184,19 @@ proof fn count_steps(forest: Forest, id: Id, at: Int) {
   if below(forest, Site { id, at: at + 1 }) is some(next) { count_steps(forest, next.id, next.at) }
 }
 
-proof fn count_finds_estimates(forest: Forest, id: Id, first: Int, last: Int) {
-  require exists(forest, Site { id, at: first }),
-    exists(forest, Site { id, at: last }),
-    first <= last
-  decreases last - first
+proof fn count_finds_estimates(forest: Forest, range: Range) {
+  require is_inside(forest, range), range.start < range.end
+  decreases range.end - range.start
 
-  spec count = estimated_before(forest, Site { id, at: last })
-    + estimated_here(forest, Site { id, at: last })
-    - estimated_before(forest, Site { id, at: first })
-  claim count >= 0 and (count > 0) == crosses_estimate(forest, id, first, last)
+  spec (first, last) =
+    (Site { id: range.id, at: range.start }, Site { id: range.id, at: range.end - 1 })
+  spec count =
+    estimated_before(forest, last) + estimated_here(forest, last) - estimated_before(forest, first)
+  claim count >= 0 and (count > 0) == crosses_estimate(forest, range)
 
-  if first < last {
-    count_finds_estimates(forest, id, first, last - 1)
-    count_steps(forest, id, last - 1)
+  if first != last {
+    count_finds_estimates(forest, Range { ..range, end: range.end - 1 })
+    count_steps(forest, range.id, last.at - 1)
   }
 }
 

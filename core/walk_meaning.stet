@@ -135,13 +135,13 @@ pub spec fn has_same_leaf(forest: Forest, a: Spot, b: Spot) -> Bool {
     and faces_forward(forest, a) == faces_forward(forest, b)
 }
 
-// Whether any position of a node from `first` to `last`, inclusive, is in an estimated gap.
-pub spec fn crosses_estimate(forest: Forest, id: Id, first: Int, last: Int) -> Bool {
-  any at in first..=last { gap_at(forest, Site { id, at }) == :estimated }
-}
-
 pub spec fn is_inside(forest: Forest, range: Range) -> Bool {
   forest.nodes().get(range.id) is some(node) and 0 <= range.start <= range.end <= node.length
+}
+
+// Whether any position of a range is in an estimated gap.
+pub spec fn crosses_estimate(forest: Forest, range: Range) -> Bool {
+  any at in range.start..range.end { gap_at(forest, Site { id: range.id, at }) == :estimated }
 }
 
 // Whether any position of a range isn't in a gap.
