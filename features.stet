@@ -53,14 +53,14 @@ fn Lift.bridge(self, last: Feature, next: Feature, way: Direction) -> Feature? {
   if last.span.name != next.span.name or last.direction != next.direction { return none }
   (low, high) = if way is :forward { (last.span, next.span) } else { (next.span, last.span) }
   destination = @other else @origin
-  if low.end > high.start or destination.has_items(Span(low.name, low.end, high.start)) {
+  if low.end > high.start or not destination.is_all_gaps(Span(low.name, low.end, high.start)) {
     return none
   }
 
   Feature { span: Span(low.name, low.start, high.end), direction: next.direction }
 }
 
-fn Assembly.has_items(self, span: Span) -> Bool {
+fn Assembly.is_all_gaps(self, span: Span) -> Bool {
   id = @layout.id_of(@find(span.name) else panic("the span is one that was found"))
-  walk.has_items(@layout.forest, Range { id, start: span.start, end: span.end })
+  not walk.has_items(@layout.forest, Range { id, start: span.start, end: span.end })
 }
