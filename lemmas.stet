@@ -255,6 +255,78 @@ proof fn run_shows_items(assembly: Assembly, spot: Spot, item: Spot, source: Tex
   source_shows_itself(assembly, source, item.ahead(steps).at)
 }
 
+// The trees carry some positions from a spot on down to the source that has this name.
+spec fn Assembly.runs_down_to(self, spot: Spot, item: Spot, source: Text, length: Int) -> Bool {
+  spot.direction is :forward
+    and @id_named(source) == item.id
+    and walk.is_wanted(@forest(), item.id, :level(0))
+    and every steps in 0..length {
+      walk.exists(@forest(), spot.ahead(steps)) and walk.is_same_ahead(@forest(), spot, item, steps)
+    }
+}
+
+// If the other revision doesn't have a run's source, that's the reason for all of the run.
+proof fn run_has_no_source(
+  lift: Lift,
+  other: Assembly,
+  spot: Spot,
+  item: Spot,
+  source: Text,
+  length: Int,
+) {
+  require lift.other is some(revision) and identical(revision, other)
+  require lift.origin.runs_down_to(spot, item, source, length), other.source_length(source) is none
+  claim lift.carries_run_across(spot, :missing_source, length)
+
+  prove every steps in 0..length {
+    lift.is_right(spot.ahead(steps), :forward, :missing(:missing_source))
+      and not lift.disagrees_at(spot.ahead(steps))
+  } by {
+    run_shows_items(lift.origin, spot, item, source, steps)
+  }
+}
+
+// If it has the source, as `id` and with the same length, then what's right from there is right
+// from here.
+proof fn run_crosses_by_its_source(
+  lift: Lift,
+  other: Assembly,
+  spot: Spot,
+  item: Spot,
+  source: Text,
+  id: Id,
+  counterpart: Counterpart,
+  length: Int,
+) {
+  require lift.other is some(revision) and identical(revision, other)
+  require lift.origin.runs_down_to(spot, item, source, length)
+  require other.id_named(source) == id,
+    other.source_length(source) == lift.origin.source_length(source)
+  require Lift { origin: other, other: none, goal: lift.goal }.carries_run(
+    Spot { ..item, id },
+    counterpart,
+    length,
+  )
+  claim lift.carries_run_across(spot, counterpart, length)
+
+  spec home = Spot { ..item, id }
+  prove every steps in 0..length {
+    lift.is_right(spot.ahead(steps), :forward, nth(counterpart, steps))
+      and not lift.disagrees_at(spot.ahead(steps))
+  } by {
+    run_shows_items(lift.origin, spot, item, source, steps)
+    source_shows_itself(other, source, home.ahead(steps).at)
+    crosses_by_its_source(
+      lift,
+      other,
+      spot.ahead(steps),
+      home.ahead(steps),
+      home.direction,
+      nth(counterpart, steps),
+    )
+  }
+}
+
 proof fn run_is_a_segment(
   lift: Lift,
   spot: Spot,

@@ -144,9 +144,24 @@ fn Lift.carry_run(self, spot: Spot, limit: Int) -> (Counterpart, Int) {
     every steps in 0..result.1 { not @disagrees_at(spot.ahead(steps)) }
   }
 
-  other = @other else return @origin.carry_run(spot, @goal, limit)
+  match @other {
+    none => @origin.carry_within(spot, @goal, limit)
+    some(other) => @carry_across(other, spot, limit)
+  }
+}
 
-  // Revisions have only their sources in common, so the way across goes through those.
+// Carries a run to another revision. Two revisions have only their sources in common, so it goes
+// down to its source here, over to the source of that name there, and on to the goal.
+fn Lift.carry_across(self, other: Assembly, spot: Spot, limit: Int) -> (Counterpart, Int) {
+  proved require @other is some(revision) and identical(revision, other)
+  proved require walk.exists(@origin.forest(), spot.site())
+    and spot.direction is :forward
+    and limit >= 1
+  claim fails == @disagrees_at(spot.site())
+  claim if succeeds {
+    1 <= result.1 <= limit and @carries_run_across(spot, result.0, result.1)
+  }
+
   down = walk.carry(@origin.layout.forest, spot, :level(0))
   length = min(down.length, limit)
   item = match down.landing {
@@ -158,35 +173,13 @@ fn Lift.carry_run(self, spot: Spot, limit: Int) -> (Counterpart, Int) {
   name = @origin.name_of(item.id)
   proof run_shows_items(@origin, spot, item, name, 0)
   id = other.find_source(name) else {
-    prove every steps in 0..length {
-      @is_right(spot.ahead(steps), :forward, :missing(:missing_source))
-        and not @disagrees_at(spot.ahead(steps))
-    } by {
-      run_shows_items(@origin, spot, item, name, steps)
-    }
-
+    proof run_has_no_source(self, other, spot, item, name, length)
     return (:missing_source, length)
   }
 
   if other.node(id).length != @origin.node(item.id).length { fail Problem.source_differs(name) }
-  home = Spot { ..item, id }
-  (counterpart, carried) = other.carry_run(home, @goal, length)
-  prove every steps in 0..carried {
-    @is_right(spot.ahead(steps), :forward, nth(counterpart, steps))
-      and not @disagrees_at(spot.ahead(steps))
-  } by {
-    run_shows_items(@origin, spot, item, name, steps)
-    source_shows_itself(other, name, home.ahead(steps).at)
-    crosses_by_its_source(
-      self,
-      other,
-      spot.ahead(steps),
-      home.ahead(steps),
-      home.direction,
-      nth(counterpart, steps),
-    )
-  }
-
+  (counterpart, carried) = other.carry_within(Spot { ..item, id }, @goal, length)
+  proof run_crosses_by_its_source(self, other, spot, item, name, id, counterpart, carried)
   (counterpart, carried)
 }
 
@@ -197,7 +190,8 @@ fn Assembly.find_source(self, name: Str) -> Id? {
   if @node(id).in_source { id } else { none }
 }
 
-fn Assembly.carry_run(self, spot: Spot, goal: Goal, limit: Int) -> (Counterpart, Int) {
+// Carries a run to a goal in the same revision. It's inline, since every run passes through it.
+inline fn Assembly.carry_within(self, spot: Spot, goal: Goal, limit: Int) -> (Counterpart, Int) {
   proved require walk.exists(@forest(), spot.site()) and limit >= 1
   claim 1 <= result.1 <= limit
     and Lift { origin: self, other: none, goal }.carries_run(spot, result.0, result.1)

@@ -119,6 +119,12 @@ spec fn Lift.carries_run(self, spot: Spot, counterpart: Counterpart, length: Int
   }
 }
 
+// The same, where the two revisions also agree on the length of the run's source.
+spec fn Lift.carries_run_across(self, spot: Spot, counterpart: Counterpart, length: Int) -> Bool {
+  @carries_run(spot, counterpart, length)
+    and every steps in 0..length { not @disagrees_at(spot.ahead(steps)) }
+}
+
 // `next` has been put at the end, or joined to the segment that was last.
 spec fn is_added(before: [Segment], next: Segment, after: [Segment]) -> Bool {
   after == before + [next]
