@@ -183,13 +183,6 @@ fn Lift.carry_across(self, other: Assembly, spot: Spot, limit: Int) -> (Counterp
   (counterpart, carried)
 }
 
-fn Assembly.find_source(self, name: Str) -> Id? {
-  claim result == if @source_length(name) is none { none } else { @id_named(name) }
-
-  id = try @layout.find(try @names.find(name))
-  if @node(id).in_source { id } else { none }
-}
-
 // Carries a run to a goal in the same revision. It's inline, since every run passes through it.
 inline fn Assembly.carry_within(self, spot: Spot, goal: Goal, limit: Int) -> (Counterpart, Int) {
   proved require walk.exists(@forest(), spot.site()) and limit >= 1

@@ -15,7 +15,7 @@
 
 pub module
 
-part problem, gaps, placing, lift, edits, joins, distance, features
+part problem, gaps, placing, listing, lift, edits, joins, distance, features
 part meaning, lift_meaning, lemmas, laws
 part agp_problem, agp_lines, agp_reading, agp_writing, agp_archive
 
@@ -126,6 +126,13 @@ pub fn Assembly.level(self, name: Str) -> Int fails Problem {
 fn Assembly.find(self, name: Str) -> Label? {
   label = try @names.find(name)
   if @layout.find(label) is none { none } else { label }
+}
+
+fn Assembly.find_source(self, name: Str) -> Id? {
+  claim result == if @source_length(name) is none { none } else { @id_named(name) }
+
+  id = try @layout.find(try @names.find(name))
+  if @node(id).in_source { id } else { none }
 }
 
 fn Assembly.label_of(self, name: Str) -> Label { @find(name) else fail Problem.unknown_name(name) }
