@@ -18,10 +18,9 @@ pub fn Assembly.write_agp(self, form: AgpForm) -> Text fails Problem {
     comments.add("##source\t{writable(name)}\t{@node_named(name).length}\n")
   }
 
-  for name in @scaffolds() {
+  for name in @objects_in(form) {
     parts = match form {
       :layered => @parts(name)
-      :flat | :archive if @node_named(name).parent is not none => continue
       :flat => @flat_parts(name)
       :archive => archive_parts(@flat_parts(name))
     }
@@ -37,6 +36,14 @@ pub fn Assembly.write_agp(self, form: AgpForm) -> Text fails Problem {
   }
 
   comments + objects
+}
+
+// The names of the scaffolds that a text of this form has as its objects.
+fn Assembly.objects_in(self, form: AgpForm) -> List<Text> {
+  match form {
+    :layered => @scaffolds()
+    :flat | :archive => @names_where(node => not node.in_source and node.parent is none)
+  }
 }
 
 // Lists a scaffold's pieces and gaps, from every level. It's a loop, since scaffolds can be nested
