@@ -50,5 +50,6 @@ AgpReason is Shown {
   }
 }
 
-// Counts from 1 and includes both ends, as the text does.
+// Counts from 1 and includes both ends, as the text does. A caller can make a reason with any span,
+// even one that starts at the largest Int, so adding 1 needs a wider type.
 fn agp_range_text(span: Span) -> Text { "{span.name}:{i128(span.start) + 1}-{span.end}" }

@@ -1,9 +1,10 @@
 // Builds what an AGP text says, by the same calls that a user would make.
 part of scaffolds
 
-// Adds a text's sources, and then its objects as scaffolds. An object can't have the name of a
-// source, even of its own contig. A `##source` or `##known-gap` line with spaces in place of tabs
-// is an ordinary comment. This may accept a word that `write_agp` would refuse.
+// Reads AGP 2.1 text into the assembly. It adds the sources that the text's `##source` lines
+// declare, and then each of its objects as a scaffold. A component may be a range of any source, or
+// all of any scaffold, that the assembly or the text has. A text that's refused changes nothing,
+// and its problem names a line that's at fault. README.md has the rules for the text.
 pub fn Assembly.read_agp(edit self, text: Str) fails AgpProblem {
   document = parse_agp(text)
   var draft = @revision()  // So that a text that's refused changes nothing.
@@ -76,7 +77,8 @@ fn Assembly.add_object(edit self, name: Str, lines: [PartLine]) {
   }
 }
 
-// Returns the part that a line stands for, if that's free to be placed.
+// Returns the part that a line stands for, if that's free to be placed. `add_scaffold` will check
+// it again, but can't say which of its parts was wrong. Checking each here finds the line at fault.
 fn Assembly.resolve(self, written: Part) -> Part {
   var part = written
   if written is :piece(span, direction)
