@@ -1,11 +1,69 @@
 # scaffolds
 
-Builds long sequences from forward or reversed pieces of shorter ones, with gaps between them, as a
-genome assembler builds chromosomes from contigs. You break, flip, join and reorder the placements,
-keep any revision, and carry positions, ranges and features between any levels and any revisions.
-The package holds names and coordinates only. The items stay wherever you keep them.
+This Stet package builds long sequences from forward or reversed pieces of shorter ones, with gaps
+between them, as a genome assembler builds chromosomes from contigs. You can break, flip, join and
+reorder the pieces, keep any revision, and find out where a position, a range or a feature such as a
+gene ended up. It reads and writes AGP, the text format in which scaffolders and archives describe
+an assembly.
 
-Add it to a Stet program with `stet add PATH_TO_THIS_FOLDER local/scaffolds`.
+A *source* is a sequence that you start with, such as a contig, and an *item* is what's at one of
+its positions, such as a base. A *scaffold* is a row of pieces of sources, gaps and smaller
+scaffolds, and a *top scaffold* is one that isn't in a larger one. An `Assembly` is one revision of
+all of those. It holds only names and coordinates, so the items stay wherever you keep them.
+
+## Mending a scaffolder's AGP
+
+This program reads a scaffolder's text, mends it, carries a gene to the mended revision, and writes
+that revision out. To run it, make a project with `stet new mend tool empty`, and go into its
+folder. Add the package with `stet add PATH_TO_THIS_FOLDER local/scaffolds`, save the program as
+src/main.stet, and run `stet run`.
+
+```stet
+import local/scaffolds { Assembly, Feature, Span }
+
+// What a scaffolder wrote. It put the contig b in backward.
+const scaffolders_text = """
+  chr1\t1\t400\t1\tW\ta\t1\t400\t+
+  chr1\t401\t500\t2\tU\t100\tscaffold\tyes\tproximity_ligation
+  chr1\t501\t800\t3\tW\tb\t1\t300\t+
+  """
+
+fn main() {
+  // AGP doesn't say how long its contigs are, so declare them before reading it.
+  var assembly = Assembly.new()
+  assembly.add_source("a", 400)
+  assembly.add_source("b", 300)
+  assembly.read_agp(scaffolders_text)
+
+  // Keep the draft, and then mend it. Outside the text, positions count from 0.
+  draft = assembly.revision()
+  assembly.flip(Span("chr1", 500, 800))
+
+  // Carry a gene that was found on the draft to the mended revision.
+  gene = Feature { span: Span("chr1", 550, 600) }
+  match draft.lift_to(assembly).feature(gene) {
+    :whole(moved) => Console.print("The gene is now at {moved.span}, {moved.direction}.")
+    :broken(fragments, _) => Console.print("The gene is broken, into {fragments.size} fragments.")
+    :lost(_) => Console.print("The gene is lost.")
+  }
+
+  Console.print(assembly.write_agp(:archive).trim_end())
+}
+```
+```text
+The gene is now at chr1:700..750, reversed.
+##agp-version	2.1
+##source	a	400
+##source	b	300
+chr1	1	400	1	W	a	1	400	+
+chr1	401	500	2	U	100	scaffold	yes	proximity_ligation
+chr1	501	800	3	W	b	1	300	-
+```
+
+## Building an assembly by hand
+
+You don't need a text to begin with. This program puts one scaffold inside another, and then carries
+a range and measures a distance.
 
 ```stet
 import local/scaffolds { Assembly, Position, Span }
@@ -64,7 +122,7 @@ one set of names. A call that's refused fails with a `Problem`, or `read_agp` wi
 
 An edit to a scaffold shows in every larger one that holds it. An edit may cut a piece or a gap
 anywhere. If it would cut a smaller scaffold, it fails with `:inside_scaffold(position)`, and that's
-the position to `split` first.
+the position to `split` first. A scaffold is also placed only whole, so split it to place a part.
 
 - **Taking something out leaves its neighbors touching, at an exact distance.** That goes for `remove`
   and `move`, and for a `join` that takes its second scaffold out of a larger one. If you don't know
@@ -84,6 +142,8 @@ the position to `split` first.
 | `length(span)`, `distance(one, other)` | Return `:exact(n)`, or `:uncertain(n)` if an estimated gap is involved. |
 | `sources()`, `scaffolds()`, `has`, `whole`, `level`, `parts`, `placement` | Describe what's there. |
 
+Two revisions match their sources by name, so they may have been built separately.
+
 - **A feature that's all in a gap is `:lost` in any other revision,** even an unedited one. So a
   centromere that's marked on a gap can't be carried over.
 - **A feature whose inner gap was resized or closed arrives `:whole`, at its new length,** which may be
@@ -99,7 +159,7 @@ the position to `split` first.
 | `write_agp(:archive)` | Writes the flat text as an archive wants it, with one line for each run of gaps. |
 
 In the text, tabs separate columns, and positions count from 1 and include both ends. This is the
-layered text of `draft` above:
+layered text of the `draft` that was built by hand above:
 
 ```text
 ##agp-version	2.1
@@ -134,7 +194,7 @@ Each gap has a `GapDescription`: its letter, type, linkage and evidence. A `:gap
 which is N, scaffold, yes, unspecified. To give another, among parts or as a joint, write
 `:described_gap(50, :known, GapDescription { gap_type: "telomere", has_linkage: false, evidence: "na" })`.
 `parts` lists a gap as a `:described_gap` unless its description is the default, so match both cases.
-A known gap can't have the letter `:u`.
+A known gap can't have the letter `:u`. Carrying and measuring ignore descriptions.
 
 **Archive text** is the flat text with two changes, made in this order. The assembly doesn't change.
 
@@ -173,88 +233,97 @@ Writing 200,000 pieces as AGP took about 0.3 s, and reading them 0.8 s, or 3.5 s
 from one source. Archive text takes about as long as flat text. test/large_agp.stet and
 test/large_archive.stet print those times.
 
-## What's proved
+## What's proved, and what's only tested
 
-These hold whatever edits were made, for any call that ends without a panic. They're about the
-assembly as it stands. It's only tested that an edit or a text builds what you asked for: each piece
-in its place and direction, and each gap in its place and of its kind.
-
-**Carrying,** by `up`, `down`, `across`, `Lift.range` and `Lift.position`, within a revision or
-between any two (lift_meaning.stet):
-
-- The segments cover the span in order, with no position left out or repeated.
-- Each position that's found is in a sequence of the target, and holds the same item or the same
-  position of a gap. Its direction says whether it faces the same way.
-- `:level(n)` means the sequences for which `level` gives n.
-- A position is found whenever the target has it. Otherwise the reason that's given is true.
-- The call is refused exactly when the span or position doesn't exist, or it has an item whose source
-  is of another length in the other revision.
-
-**The spec's rules** (laws.stet and distance.stet):
-
-- No position of a source appears at two positions of the top scaffolds.
-- A position that's carried anywhere, even to another revision, and back to its own sequence is the
-  same position, facing the same way.
-- A position in a gap is never carried to a source or to another revision. Every other position goes
-  down to a source.
-- Two positions have a distance exactly when one top scaffold holds both, and it's how far apart they
-  are there. A length or a distance is marked uncertain exactly when it includes a position of an
-  estimated gap.
-
-**Edits** (meaning.stet):
-
-- After `flip`, `move`, `split` or `join`, or `dissolve` of a scaffold that's in a larger one, the top
-  scaffolds between them hold the same items as before. None is lost, and none is gained.
-- No edit removes or resizes a source.
-- An edit that's refused changes nothing.
-
-**Reading AGP** (agp_lines.stet, and the claims on `Assembly`):
-
-- A text that's refused changes nothing.
-- No text removes or resizes a source, or places a position twice.
-
-Reading parses the text, and then builds the scaffolds. The next three are proved only of parsing.
-It's only tested that parsing skips no line and reads each column rightly, and that building follows
-the lines and doesn't panic.
-
-- No text makes parsing panic.
-- An object's lines leave no hole and don't overlap, and each is as long as its component or gap.
-- A gap is taken as known only if a `##known-gap` line has its object, start and end.
-
-**Writing for an archive** (agp_archive.stet). This lists an object's pieces and gaps, merges the gaps,
-and writes the lines. These are proved only of the merging. That the list is right, with no empty
-part, and that the lines are written rightly, is only tested.
-
-- No two gaps are left in a row, and every U gap has the length 100.
-- The object has the same length, and the same pieces, at the same positions and facing the same way.
-- A position that was in an estimated gap is still in one.
-- A position that was in a gap with no linkage is still in one.
-
-## What's checked at run time
+Each rule is listed once, with how it's checked. A proof holds whatever edits were made, for any
+call that ends without a panic. **That calls end, and don't panic, is only tested,** apart from one
+proof that parsing a text doesn't panic.
 
 An edit checks its own steps on every call, for example that a new name isn't in use, and the proofs
 about edits rely on those checks. So if a bug let a bad edit through, such as a move of a range into
 itself, the call might panic. It couldn't return with a proved rule broken.
 
-## What's only tested
+### Building and editing
 
-- That each edit makes the arrangement that you asked for, which includes just which items `insert`,
-  `remove`, `replace` and `add_scaffold` place or free, and what happens to gaps and their
-  descriptions.
-- The rest of writing AGP, which includes which gap describes a run, and that a run of known gaps
-  stays known, and a run of linked gaps linked. That what's written is read back the same, and so that
-  an estimated gap is never read back as known.
-- That a text is refused only when it should be, and the reason, line and words that are given.
-- That an edit is refused only when it should be, and which problem a refused call gives.
-- That each segment is as long as it can be.
-- Features: whether one is whole, broken or lost, and its fragments. Only one step of that is proved:
-  the search that says whether a range has any item (core/walk.stet).
-- The calls that describe what's there, such as `parts` and `placement`.
-- That later edits leave a kept revision alone.
-- That the trees stay balanced, and that the memory for an edit grows only with the logarithm of the
-  number of parts.
-- That a feature's time grows only with the logarithm of the number of gaps that it's carried onto.
-- That calls end, and don't panic.
+- **No position of a source appears at two positions of the top scaffolds.** This is proved, whether
+  edits or a text built them (laws.stet).
+- **Rearranging neither loses nor gains an item.** It's proved that the top scaffolds between them
+  hold the same items after `flip`, `move`, `split` or `join`, or `dissolve` of a scaffold that's in
+  a larger one (edits.stet and joins.stet).
+- **No edit or text removes or resizes a source.** This is proved (scaffolds.stet).
+- **An edit or a text that's refused changes nothing.** This is proved (scaffolds.stet).
+- **An edit makes the arrangement that you asked for.** This is only tested. It includes the place
+  and direction of each piece, just which items `insert`, `remove`, `replace` and `add_scaffold`
+  place or free, and each gap's place, kind and description. The proofs about carrying and measuring
+  are about the assembly as it stands.
+- **An edit is refused only when it should be.** This is only tested, and so is which problem any
+  refused call gives.
+- **Later edits leave a kept revision alone.** This is only tested.
+- **The calls that describe what's there are right,** such as `parts` and `placement`. This is only
+  tested.
+
+### Carrying and measuring
+
+The rules for carrying cover `up`, `down`, `across`, `Lift.range` and `Lift.position`, within a
+revision or between any two.
+
+- **A range's segments cover it in order,** with no position left out or repeated. This is proved
+  (lift.stet). That each segment is as long as it can be is only tested.
+- **A position that's found holds the same item,** or the same position of a gap. It's in a sequence
+  of the target, and its direction says whether it faces the same way. This is proved, and so is
+  that `:level(n)` means the sequences for which `level` gives n (lift.stet and scaffolds.stet).
+- **A position is found whenever the target has it,** and otherwise the reason that's given is true.
+  This is proved (lift.stet).
+- **Carrying is refused exactly when it has to be,** which is when the span or position doesn't
+  exist, or has an item whose source is of another length in the other revision. This is proved
+  (lift.stet).
+- **A position comes back exactly.** If it's carried anywhere, even to another revision, and back to
+  its own sequence, it's the same position, facing the same way. This is proved (laws.stet).
+- **A position in a gap is never carried to a source or to another revision,** and every other
+  position goes down to a source. This is proved (laws.stet).
+- **A feature arrives whole, broken or lost as it should,** with the right fragments. This is only
+  tested. Just one step of it is proved, the search that says whether a range has any item
+  (core/walk.stet).
+- **Two positions have a distance exactly when one top scaffold holds both,** and it's how far apart
+  they are there. This is proved (distance.stet).
+- **A length or a distance is uncertain exactly when it includes a position of an estimated gap.**
+  This is proved (distance.stet).
+
+### Reading and writing AGP
+
+Reading parses the text, and then builds the scaffolds. Writing for an archive lists an object's
+pieces and gaps, merges the gaps, and then writes the lines. The proofs here cover only the parsing
+(agp_lines.stet) and the merging (agp_archive.stet). It's only tested that the merging is given the
+right list, with no empty part, and that the lines are written rightly.
+
+- **No text makes reading panic.** This is proved of parsing, and only tested of building.
+- **A text builds what it says.** It's proved that the parsed lines of an object leave no hole and
+  don't overlap, and that each is as long as its component or gap. It's only tested that parsing
+  skips no line, whatever the line endings, that it reads each column rightly, and that building
+  follows the lines.
+- **A text is refused only when it should be.** This is only tested, and so are the reason, line and
+  words that are given.
+- **What's written is read back the same,** apart from the archive's two changes. This is only
+  tested.
+- **An estimated gap is never read back as known.** As a whole this is only tested, but two steps
+  are proved. Parsing takes a gap as known only if a `##known-gap` line has its object, start and
+  end. After merging, a position that was in an estimated gap is still in one.
+- **Archive text has no two gap lines in a row, and every U line has the length 100.** This is
+  proved of the merging.
+- **Archive text moves nothing.** It's proved that merging leaves an object with the same length and
+  the same pieces, at the same positions and facing the same way.
+- **Archive text never makes up linkage.** It's proved that after merging, a position that was in a
+  gap with no linkage is still in one.
+- **The right gap describes a run.** This is only tested, and so is that a run of known gaps stays
+  known, and a run of linked gaps linked.
+
+### Costs
+
+No cost is proved. It's tested that the trees stay balanced, that an edit's memory grows only with
+the logarithm of the number of parts, and that a feature's time grows only with the logarithm of the
+number of gaps that it's carried onto.
+
+### How the tests work
 
 The tests compare random histories with a model that spells out every position (tests/model.tests).
 The model also says which problems are true of an edit, and what each feature should become. Some
@@ -264,3 +333,9 @@ The revisions of those histories are also written as AGP and read back. Their te
 damaged and given any line endings, and compared with a plain reader that finds every line at fault
 (tests/agp_model.tests). Their archive text is compared with flat text that's mended line by line
 (tests/agp_archive_model.tests).
+
+## Working on the package
+
+Start at the top of scaffolds.stet, which says how the code and its proofs are laid out. NOTES.md
+has the rules that must always hold, and the finer ones that this page leaves out. Before you commit
+a change, run `stet prove --thorough`, and then `stet test --thorough --scripts`.
