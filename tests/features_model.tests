@@ -1,4 +1,5 @@
-// Works out what a feature should become, one position at a time, by the rule in NOTES.md.
+// Works out what a feature should become, one position at a time, by the rules in README.md and
+// NOTES.md.
 import random { Rng }
 import scaffolds { CarriedFeature, Counterpart, Direction, Feature, Fragment, Segment, Span }
 import ./histories { Twins, history, pick, random_span }
