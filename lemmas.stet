@@ -343,11 +343,6 @@ proof fn run_is_a_segment(
   })
 
   claim every at in spot.at..spot.at + length { not lift.disagrees_at(Site { id: spot.id, at }) }
-
-  prove every at in spot.at..spot.at + length {
-    lift.is_right(Site { id: spot.id, at }, :forward, nth(counterpart, at - spot.at))
-      and not lift.disagrees_at(Site { id: spot.id, at })
-  }
 }
 
 proof fn segment_is_added(
