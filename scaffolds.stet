@@ -3,7 +3,9 @@
 //
 // An Assembly holds names and coordinates, and never the items themselves. Positions count from 0,
 // and a range includes its start but not its end.
-//
+
+pub module
+
 // Start here. This module and its parts, which are the other files of this folder, speak of a
 // caller's names and positions, and check each call. core/ does the work, on labels and trees. Its
 // forest.stet says what the trees are, walk.stet reads them, and layout.stet edits them.
@@ -12,9 +14,6 @@
 // claims use, and one with "lemmas" has the steps that their proofs need. Those in core/ are about
 // trees, and those here take the results over to names and positions. laws.stet has the spec's
 // rules.
-
-pub module
-
 part problem, gaps, placing, listing, lift, edits, joins, distance, features
 part meaning, lift_meaning, lemmas, laws
 part agp_problem, agp_lines, agp_reading, agp_writing, agp_archive
